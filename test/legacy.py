@@ -1,0 +1,49 @@
+#!/usr/bin/env python3
+"""Tests the old Python buyer by itself."""
+
+import sys
+import unittest
+from decimal import Decimal
+from pathlib import Path
+
+sys.dont_write_bytecode = True
+sys.path.insert(0, str(Path(__file__).resolve().parent.parent / "legacy"))
+from wastepaper import Offer, Recipe, buy, dry_tonnes
+
+
+def offer(loads, price, tonnes=20, moisture=0, strong=50, contamination=0):
+    return Offer(loads, *map(Decimal, [tonnes, price, moisture, strong, contamination]))
+
+
+class OldBuyer(unittest.TestCase):
+    def test_dry_weight_is_exact(self):
+        load = offer(1, 1, tonnes="21.337", moisture="11.11")
+        self.assertEqual(dry_tonnes(load), Decimal("18.9664593"))
+
+    def test_cheapest_means_per_dry_tonne(self):
+        offers = [offer(9, 1000, moisture=50), offer(2, 1500)]
+        self.assertEqual(buy(offers, Recipe(Decimal(45))), [1, 2])
+
+    def test_an_exact_weight_needs_no_extra_load(self):
+        self.assertEqual(buy([offer(9, 1000)], Recipe(Decimal(60))), [3])
+
+    def test_each_limit_is_patched_with_premium_loads(self):
+        offers = [offer(9, 1000, strong=40), offer(9, 2000, strong=80)]
+        self.assertEqual(buy(offers, Recipe(Decimal(80), min_strong_fiber=60)), [2, 2])
+        offers = [offer(9, 1000, contamination=4), offer(9, 2000)]
+        self.assertEqual(buy(offers, Recipe(Decimal(80), max_contamination=1)), [1, 3])
+        offers = [offer(9, 1000, moisture=20), offer(9, 2000)]
+        self.assertEqual(buy(offers, Recipe(Decimal(80), max_moisture=12)), [3, 2])
+
+    def test_the_worst_load_goes_first(self):
+        offers = [offer(1, 900, strong=50), offer(1, 1000, strong=10), offer(9, 2000, strong=80)]
+        self.assertEqual(buy(offers, Recipe(Decimal(40), min_strong_fiber=60)), [1, 0, 1])
+
+    def test_it_stops_when_the_loads_run_out(self):
+        self.assertEqual(buy([], Recipe(Decimal(80))), [])
+        self.assertEqual(buy([offer(2, 1000), offer(0, 1)], Recipe(Decimal(80))), [2, 0])
+        offers = [offer(9, 1000, strong=40), offer(1, 2000, strong=80)]
+        self.assertEqual(buy(offers, Recipe(Decimal(80), min_strong_fiber=60)), [3, 1])
+
+
+unittest.main()
