@@ -1,0 +1,30 @@
+// What the sellers offer, as it's read from a CSV file.
+import csv
+
+pub type Money = Decimal(2)
+pub type Tonnes = Decimal(3)
+pub type Percent = Decimal(2)
+
+// The upper limits are far beyond any real offer. They keep each load's figures within 64 bits.
+pub type Loads = Int where 0 <= it <= 1_000_000, "must be from 0 to 1,000,000"
+pub type LoadWeight = Tonnes where 0 < it <= 1_000, "must be above 0 and at most 1,000"
+pub type Price = Money where 0 <= it <= 1_000_000_000, "must be from 0 to 1,000,000,000"
+pub type Share = Percent where 0 <= it <= 100, "must be from 0 to 100"
+pub type Moisture = Percent where 0 <= it < 100, "must be at least 0 and below 100"
+
+pub data Offer {
+  seller: Text,
+  grade: Text,
+  loads: Loads,
+  tonnes_per_load: LoadWeight,
+  price_per_load: Price,
+  moisture: Moisture,    // of the delivered weight
+  strong_fiber: Share,   // of the dry weight
+  contamination: Share,  // of the dry weight
+} where strong_fiber + contamination <= 100, "strong_fiber and contamination add up to over 100"
+
+pub Offer is csv.Csv
+
+pub fn read_all(text: Str) -> List<Offer> {
+  csv.decode<Offer>(text, ',', csv.RecordOptions { trim_cells: true })
+}

@@ -1,0 +1,36 @@
+const header =
+  "seller,grade,loads,tonnes_per_load,price_per_load,moisture,strong_fiber,contamination\n"
+
+fn refusal(text: Str) -> Text {
+  _ = read_all(text) catch e { return "{e}" }
+  "accepted"
+}
+
+test "an offer is read exactly" {
+  expect read_all("{header}\"Ames, Bell\", OCC, 4, 21.337, 2450.5, 11.11, 78, 1.25\n") == [
+    Offer {
+      seller: "Ames, Bell",
+      grade: "OCC",
+      loads: 4,
+      tonnes_per_load: 21.337,
+      price_per_load: 2450.50,
+      moisture: 11.11,
+      strong_fiber: 78,
+      contamination: 1.25,
+    },
+  ]
+}
+
+test "there may be no offers" { expect read_all(header).is_empty() }
+
+test refusal {
+  "{header}A,OCC,1.5,20,900,10,50,1"   => "loads: must be a whole number, on line 2"
+  "{header}A,OCC,-1,20,900,10,50,1"    => "loads: must be from 0 to 1,000,000, on line 2"
+  "{header}A,OCC,1,0,900,10,50,1"      => "tonnes_per_load: must be above 0 and at most 1,000, on line 2"
+  "{header}A,OCC,1,20,-900,10,50,1"    => "price_per_load: must be from 0 to 1,000,000,000, on line 2"
+  "{header}A,OCC,1,20,900,100,50,1"    => "moisture: must be at least 0 and below 100, on line 2"
+  "{header}A,OCC,1,20,900,10,50,1.005" => "contamination: must be a number with at most 2 decimal places, on line 2"
+  "{header}A,OCC,1,20,900,10,99,2"     => "strong_fiber and contamination add up to over 100, on line 2"
+  "{header}A,OCC,1,20"                 => "a row has a different number of cells than the header, on line 2"
+  "seller,grade\nA,OCC"                => "loads: there's no column with this name, on line 1"
+}
