@@ -1,0 +1,45 @@
+// The offers with their dry weights. The old Python module converts them. Nothing can be proved
+// about that code, so its answers are checked here.
+import ./offer { Offer }
+import ./old_buyer { DryTonnes, OldBuyer }
+import ./recipe { Recipe }
+
+// An offer, and the dry weight of one of its loads.
+pub type Lot { pub readonly offer: Offer, pub readonly dry: DryTonnes }
+  claim @dry.units == @offer.tonnes_per_load.units * (10_000 - @offer.moisture.units)
+
+pub type PythonError = raised(Text) | no_answer | wrong_dry_weight | loads_not_on_offer
+
+pub fn convert(offers: [Offer]) -> List<Lot> {
+  weights = match OldBuyer.dry_weights(offers) {
+    :ok(weights) => weights
+    :failed(error) => fail PythonError.raised(error.message)
+    else => fail PythonError.no_answer
+  }
+
+  if weights.size != offers.size { fail PythonError.wrong_dry_weight }
+  var lots = List<Lot>()
+  for at, offer in offers {
+    if weights[at].units != offer.tonnes_per_load.units * (10_000 - offer.moisture.units) {
+      fail PythonError.wrong_dry_weight
+    }
+
+    lots.push(Lot { offer, dry: weights[at] })
+  }
+
+  lots
+}
+
+// Returns how many loads the old buyer takes from each offer. They may miss the recipe.
+pub fn old_purchase(offers: [Offer], recipe: Recipe) -> List<Int> {
+  loads = match OldBuyer.buy(offers, recipe) {
+    :ok(loads) => loads
+    :failed(error) => fail PythonError.raised(error.message)
+    else => fail PythonError.no_answer
+  }
+
+  is_on_offer = loads.size == offers.size
+    and every at in 0..loads.size { 0 <= loads[at] <= offers[at].loads }
+  if not is_on_offer { fail PythonError.loads_not_on_offer }
+  loads
+}
