@@ -11,3 +11,22 @@ pub data Recipe {
   max_contamination: Share? = none,
   max_moisture: Share? = none,
 }
+
+pub table Limit     | is_minimum: Bool | subject: Str {
+  min_dry           | true             | "dry weight"
+  max_dry           | false            | "dry weight"
+  min_strong_fiber  | true             | "strong fiber"
+  max_contamination | false            | "contamination"
+  max_moisture      | false            | "moisture"
+}
+
+// Returns a limit's value, in kilograms or in hundredths of a percent, or none if it isn't set.
+pub fn Recipe.allowed(self, limit: Limit) -> Int? {
+  match limit {
+    :min_dry => @min_dry.units
+    :max_dry => @max_dry?.units
+    :min_strong_fiber => @min_strong_fiber?.units
+    :max_contamination => @max_contamination?.units
+    :max_moisture => @max_moisture?.units
+  }
+}

@@ -1,0 +1,78 @@
+// A purchase of whole loads, and how it stands against a recipe. All of the arithmetic is exact.
+import ./market { Lot }
+import ./recipe { Limit, Recipe }
+
+pub type Blend {
+  pub readonly loads: List<Int>,  // from each lot
+  pub readonly cents: i128,
+  pub readonly kilograms: i128,  // as delivered
+  pub readonly dry: i128,        // in units of DryTonnes, of which a kilogram has 10,000
+
+  // These are weights multiplied by hundredths of a percent.
+  strong_fiber: i128,
+  contamination: i128,
+  moisture: i128,
+}
+
+fn total(lots: [Lot], loads: [Int], per_load: fn(Lot) -> Int) -> i128 {
+  var sum: i128 = 0
+  for at, lot in lots { sum += i128(loads[at]) * per_load(lot) }
+  sum
+}
+
+pub fn Blend.of(lots: [Lot], loads: [Int]) -> Blend {
+  require loads.size == lots.size
+
+  Blend {
+    loads,
+    cents: total(lots, loads, lot => lot.offer.price_per_load.units),
+    kilograms: total(lots, loads, lot => lot.offer.tonnes_per_load.units),
+    dry: total(lots, loads, lot => lot.dry.units),
+    strong_fiber: total(lots, loads, lot => lot.dry.units * lot.offer.strong_fiber.units),
+    contamination: total(lots, loads, lot => lot.dry.units * lot.offer.contamination.units),
+    moisture: total(lots, loads, lot => lot.offer.tonnes_per_load.units * lot.offer.moisture.units),
+  }
+}
+
+// The blend's figure for one limit is the fraction `amount / base`. Like `allowed`, it's in
+// kilograms or in hundredths of a percent.
+pub data Reading { limit: Limit, allowed: Int, amount: i128, base: i128 }
+
+// Returns none if the recipe doesn't set this limit.
+fn Blend.reading(self, recipe: Recipe, limit: Limit) -> Reading? {
+  (amount, base) = match limit {
+    :min_dry | :max_dry => (@dry, i128(10_000))
+    :min_strong_fiber => (@strong_fiber, @dry)
+    :max_contamination => (@contamination, @dry)
+    :max_moisture => (@moisture, @kilograms)
+  }
+
+  Reading { limit, allowed: try recipe.allowed(limit), amount, base }
+}
+
+// How far inside its limit the blend is, over `base`. It's negative if the blend misses the limit.
+pub fn Reading.room(self) -> i128 {
+  excess = @amount - @allowed * @base
+  if @limit.is_minimum { excess } else { -excess }
+}
+
+pub fn Blend.missed_limits(self, recipe: Recipe) -> List<Limit> {
+  Limit.all.filter(limit => @reading(recipe, limit) is some(reading) and reading.room() < 0)
+}
+
+// The room as a share of the limit itself, in millionths, so that limits in different units can be
+// ranked. No blend can miss a minimum of 0, and a maximum of 0 is only met with no room.
+fn Reading.relative_room(self) -> i128 {
+  if @allowed == 0 {
+    return if @limit.is_minimum { i128.max_value() } else { 0 }
+  }
+
+  @room() * 1_000_000 / (@allowed * @base)
+}
+
+// Returns a reading for each limit of a recipe that this blend meets.
+pub fn Blend.tightest_first(self, recipe: Recipe) -> List<Reading> {
+  Limit.all
+    .filter_map(limit => @reading(recipe, limit))
+    .sorted_by(reading => reading.relative_room())
+}

@@ -1,0 +1,46 @@
+import ./market
+import ./samples { sample }
+
+// This is 60 t as delivered and 50 t dry, with 60% strong fiber, 2% contamination and 16.67% water.
+fn mixed() -> Blend {
+  lots = market.convert([
+    sample(9, 1000.25, moisture: 25, strong: 50, contamination: 3),
+    sample(9, 2000, strong: 75, contamination: 0.5),
+  ])
+
+  Blend.of(lots, [2, 1])
+}
+
+const exact = Recipe {
+  min_dry: 50,
+  max_dry: 50,
+  min_strong_fiber: 60,
+  max_contamination: 2,
+  max_moisture: 16.67,
+}
+
+test "the bill is the sum of the loads" { expect mixed().cents == 400_050 }
+
+test "a blend may sit right on its limits" { expect mixed().missed_limits(exact).is_empty() }
+
+test "the smallest miss counts" {
+  blend = mixed()
+  expect blend.missed_limits(Recipe { min_dry: 50.001 }) == [:min_dry]
+  expect blend.missed_limits(Recipe { min_dry: 1, max_dry: 49.999 }) == [:max_dry]
+  expect blend.missed_limits(Recipe { ..exact, min_strong_fiber: 60.01 }) == [:min_strong_fiber]
+  expect blend.missed_limits(Recipe { ..exact, max_contamination: 1.99 }) == [:max_contamination]
+  expect blend.missed_limits(Recipe { ..exact, max_moisture: 16.66 }) == [:max_moisture]
+}
+
+test "limits are ranked by their room as a share of the limit" {
+  recipe = Recipe { min_dry: 40, max_dry: 51, min_strong_fiber: 57, max_contamination: 2.2 }
+  expect mixed().tightest_first(recipe).map(reading => reading.limit)
+    == [:max_dry, :min_strong_fiber, :max_contamination, :min_dry]
+}
+
+test "a maximum of 0 is tight, and a minimum of 0 never is" {
+  blend = Blend.of(market.convert([sample(1, 900, strong: 0)]), [1])
+  recipe = Recipe { min_dry: 1, min_strong_fiber: 0, max_contamination: 0 }
+  expect blend.tightest_first(recipe).map(reading => reading.limit)
+    == [:max_contamination, :min_dry, :min_strong_fiber]
+}
