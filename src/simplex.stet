@@ -1,0 +1,252 @@
+// Finds the cheapest fractional blend in a region, by the dual simplex method.
+//
+// This is the only floating point in the program, and nothing depends on its being right. It
+// proposes loads to try and weights for an exact bound, so a rounding error can only cost time.
+//
+// The variables are the loads from each offer, followed by each row's total. The last row counts
+// the loads. There's one basic variable for each row, and every other is at an end of its range.
+import ./bound { Weight, Weights }
+import ./problem { Problem, Region }
+
+const tolerance = 1e-9
+
+// A solve takes a few pivots. This only stops one that goes round in circles.
+const max_pivots = 200
+
+// A row of numbers, divided by the largest of them so that one tolerance suits every row.
+type Scaled {
+  values: List<F64>,
+  scale: F64,
+  reach: F64,  // No purchase has a larger total, before scaling.
+}
+
+fn Scaled.of(numbers: [Int], offered: [Int]) -> Scaled {
+  var scale = 1.0, reach = 1.0
+  for at, number in numbers {
+    scale = max(scale, F64(number).abs())
+    reach += F64(number).abs() * F64(offered[at] + 1)
+  }
+
+  Scaled { values: numbers.map(number => F64(number) / scale), scale, reach }
+}
+
+pub type Simplex { prices: Scaled, rows: List<Scaled>, least: List<F64> }
+
+pub fn Simplex.new(problem: Problem) -> Simplex {
+  var rows = problem.rows.map(row => Scaled.of(row.per_load, problem.offered))
+  rows.push(Scaled.of(problem.offered.map(_ => 1), problem.offered))
+  Simplex {
+    prices: Scaled.of(problem.prices, problem.offered),
+    rows,
+    least: problem.rows.map(row => F64(row.least)),
+  }
+}
+
+// The basic variables. A solve is quickest from those of a region that holds its own.
+pub type Basis { variables: List<Int> }
+
+pub fn Simplex.first_basis(self) -> Basis {
+  Basis { variables: List.filled_by(@rows.size, row => @prices.values.size + row) }
+}
+
+// `loads` is none if the region seems to have no fractional blend.
+pub data Solution { loads: List<F64>?, weights: Weights, basis: Basis }
+
+type Variable { low: F64, high: F64, value: F64 }
+
+pub fn Simplex.solve(self, region: Region, start: Basis) -> Solution {
+  var basis = copy start.variables, variables = @variables(region)
+  var inverse = @invert(basis), duals = @duals(basis, inverse)
+  for at, net_price in @net_prices(duals) {
+    edit variable = variables[at]
+    if net_price < 0 and variable.high < F64.infinity() { variable.value = variable.high }
+  }
+
+  for _ in 0..max_pivots {
+    @place_basic(edit variables, basis, inverse)
+    slot =
+      basis.find_max_by(at => variables[at].violation().abs()) else panic("there's a count row")
+    violation = variables[basis[slot]].violation()
+    if violation.abs() <= tolerance { break }
+
+    // This variable goes to the end that it has passed, and others make up the difference.
+    edit leaving = variables[basis[slot]]
+    leaving.value = if violation > 0 { leaving.high } else { leaving.low }
+    direction = inverse[slot].map(entry => if violation > 0 { entry } else { -entry })
+    effects = @combine(direction)
+    basis[slot] = choose_entering(
+      edit variables,
+      basis,
+      effects,
+      @net_prices(duals),
+      violation.abs(),
+    ) else return Solution { loads: none, weights: @whole_weights(0.0, direction), basis: start }
+    inverse = @invert(basis)
+    duals = @duals(basis, inverse)
+  }
+
+  Solution {
+    loads: variables[..region.loads.size].map(variable => variable.value),
+    weights: @whole_weights(1.0 / @prices.scale, duals),
+    basis: Basis { variables: basis },
+  }
+}
+
+// How far the value is above its range, or below it if that's negative.
+fn Variable.violation(self) -> F64 {
+  if @value > @high { @value - @high } else if @value < @low { @value - @low } else { 0.0 }
+}
+
+fn Variable.at_low(low: F64, high: F64) -> Variable { Variable { low, high, value: low } }
+
+fn Simplex.variables(self, region: Region) -> List<Variable> {
+  var variables = region.loads.map(range => Variable.at_low(F64(range.low), F64(range.high)))
+  for row, least in @least {
+    variables.push(Variable.at_low(least / @rows[row].scale, F64.infinity()))
+  }
+
+  variables.push(Variable.at_low(F64(region.count.low), F64(region.count.high)))
+  variables
+}
+
+// Each row says that its loads, less its total, come to 0. This is a variable's factor in one.
+fn Simplex.entry(self, row: Int, variable: Int) -> F64 {
+  offers = @prices.values.size
+  if variable < offers {
+    @rows[row].values[variable]
+  } else if variable == offers + row {
+    -1.0
+  } else {
+    0.0
+  }
+}
+
+// Adds up the rows, each times its factor, and returns every variable's factor in the sum.
+fn Simplex.combine(self, factors: [F64]) -> List<F64> {
+  var sum = List.filled(@prices.values.size, 0.0)
+  for row, factor in factors {
+    if factor == 0 { continue }
+    for at, value in @rows[row].values { sum[at] += factor * value }
+  }
+
+  for factor in factors { sum.push(-factor) }
+  sum
+}
+
+// Returns what one more of each variable costs, once the basic ones have made up for it.
+fn Simplex.net_prices(self, duals: [F64]) -> List<F64> {
+  var net_prices = @combine(duals.map(dual => -dual))
+  for at, price in @prices.values { net_prices[at] += price }
+  net_prices
+}
+
+// Returns what each row's total is worth, which leaves every basic variable a net price of 0.
+fn Simplex.duals(self, basis: [Int], inverse: [List<F64>]) -> List<F64> {
+  var duals = List.filled(basis.size, 0.0)
+  for slot, variable in basis {
+    if variable >= @prices.values.size { continue }
+    for row, entry in inverse[slot] { duals[row] += @prices.values[variable] * entry }
+  }
+
+  duals
+}
+
+// Inverts the basic variables' columns, by Gauss-Jordan elimination.
+fn Simplex.invert(self, basis: [Int]) -> List<List<F64>> {
+  size = basis.size
+  var matrix = List.filled_by(size, row => List.filled_by(2 * size, column => {
+    if column < size {
+      @entry(row, basis[column])
+    } else if column == size + row {
+      1.0
+    } else {
+      0.0
+    }
+  }))
+
+  for column in 0..size {
+    for row in column + 1..size {
+      if matrix[row][column].abs() > matrix[column][column].abs() { matrix.swap(row, column) }
+    }
+
+    pivot = matrix[column][column]
+    for edit entry in matrix[column] { entry /= pivot }
+    for row in 0..size {
+      factor = matrix[row][column]
+      if row == column or factor == 0 { continue }
+      for at in column..2 * size { matrix[row][at] -= factor * matrix[column][at] }
+    }
+  }
+
+  for edit row in matrix { row.remove_range(0, size) }
+  matrix
+}
+
+// Gives the basic variables the values that make every row come to 0.
+fn Simplex.place_basic(self, edit variables: [Variable], basis: [Int], inverse: [List<F64>]) {
+  for at in basis { variables[at].value = 0.0 }
+  for at, variable in copy variables {
+    if variable.value == 0 { continue }
+    for row in 0..basis.size {
+      amount = @entry(row, at) * variable.value
+      for slot, basic in basis { variables[basic].value -= inverse[slot][row] * amount }
+    }
+  }
+}
+
+// Makes up a shortfall with the variables that do it most cheaply. Those that aren't enough move to
+// the other end of their range, and the one that finishes the job is returned. Returns none if
+// all of them together fall short.
+fn choose_entering(
+  edit variables: [Variable],
+  basis: [Int],
+  effects: [F64],
+  net_prices: [F64],
+  shortfall: F64,
+) -> Int? {
+  var candidates = List<(F64, Int)>()
+  for at, variable in variables {
+    effect = effects[at]
+    can_help = (effect > tolerance and variable.value < variable.high)
+      or (effect < -tolerance and variable.value > variable.low)
+    if can_help and not basis.has(at) { candidates.push(((net_prices[at] / effect).abs(), at)) }
+  }
+
+  var cheapest = Heap.of(candidates, (a, b) => a.0 < b.0), left = shortfall
+  while cheapest.pop((a, b) => a.0 < b.0) is some((_, at)) {
+    edit variable = variables[at]
+    left -= effects[at].abs() * (variable.high - variable.low)
+    if left <= tolerance { return at }
+    variable.value = if effects[at] > 0 { variable.high } else { variable.low }
+  }
+
+  none
+}
+
+const two_to_60 = 1_152_921_504_606_846_976
+
+// Scales the weights up as far as the exact bound's 128 bits allow, and makes them whole numbers.
+fn Simplex.whole_weights(self, bill: F64, duals: [F64]) -> Weights {
+  weights = List.filled_by(duals.size, row => duals[row] / @rows[row].scale)
+  var reach = bill * @prices.reach
+  for row, weight in weights { reach += weight.abs() * @rows[row].reach }
+  for row, least in @least { reach += (weights[row] * least).abs() }
+
+  // A basis that can't be inverted leaves no usable weights. Those of 0 show nothing.
+  if not (0 < reach < F64.infinity()) {
+    return Weights { bill: 0, rows: @least.map(_ => Weight(0)), count: 0 }
+  }
+
+  factor = F64(two_to_60) * F64(two_to_60) / reach
+  Weights {
+    bill: Weight(to_whole(bill * factor)),
+    rows: weights[..@least.size].map(weight => Weight(to_whole(max(weight, 0.0) * factor))),
+    count: to_whole(weights[@least.size] * factor),
+  }
+}
+
+fn to_whole(number: F64) -> i128 {
+  high = (number / F64(two_to_60)).to_int() else panic("a weight has at most 121 bits")
+  low = (number - F64(high) * F64(two_to_60)).to_int() else panic("the rest has at most 60 bits")
+  i128(high) * two_to_60 + low
+}
