@@ -30,3 +30,23 @@ pub fn Problem.whole_region(self) -> Region {
     count: Range { low: 0, high: @offered.sum() },
   }
 }
+
+// Divides the purchases with at most this many loads, from one offer or in all, from those with
+// more.
+pub type Split = offer(Int, Int) | count(Int)
+
+pub fn Region.split(self, split: Split) -> (Region, Region) {
+  var below = copy self, above = copy self
+  match split {
+    :offer(offer, at) => {
+      below.loads[offer].high = at
+      above.loads[offer].low = at + 1
+    }
+    :count(at) => {
+      below.count.high = at
+      above.count.low = at + 1
+    }
+  }
+
+  (below, above)
+}
