@@ -1,0 +1,126 @@
+import random
+import ./market
+import ./offer { Money, Offer, Percent, Tonnes }
+import ./samples { sample }
+import ./small_problems { every_purchase }
+
+fn decided(offers: [Offer], recipe: Recipe, max_nodes: Int = 100_000) -> Verdict {
+  decide(market.convert(offers), recipe, market.old_purchase(offers, recipe), max_nodes)
+}
+
+// A plain model, from the README's words. It returns the bill in cents, or none if the loads miss
+// the recipe.
+fn model_bill(offers: [Offer], recipe: Recipe, loads: [Int]) -> i128? {
+  var bill: i128 = 0, wet: i128 = 0, water: i128 = 0, strong: i128 = 0, dirt: i128 = 0
+  for at, offer in offers {
+    if not (0 <= loads[at] <= offer.loads) { return none }
+    weight = i128(loads[at]) * offer.tonnes_per_load.units * 100_000_000
+    its_water = weight * offer.moisture.units / 10_000
+    bill += i128(loads[at]) * offer.price_per_load.units
+    wet += weight
+    water += its_water
+    strong += (weight - its_water) * offer.strong_fiber.units / 10_000
+    dirt += (weight - its_water) * offer.contamination.units / 10_000
+  }
+
+  dry = wet - water
+  if dry < i128(recipe.min_dry.units) * 100_000_000 { return none }
+  if recipe.max_dry is some(most) and dry > i128(most.units) * 100_000_000 { return none }
+  if recipe.min_strong_fiber is some(least) and strong * 10_000 < dry * least.units { return none }
+  if recipe.max_contamination is some(most) and dirt * 10_000 > dry * most.units { return none }
+  if recipe.max_moisture is some(most) and water * 10_000 > wet * most.units { return none }
+  bill
+}
+
+fn check_against_model(offers: [Offer], recipe: Recipe, max_nodes: Int) -> Verdict {
+  least = every_purchase(offers.map(offer => offer.loads))
+    .filter_map(loads => model_bill(offers, recipe, loads))
+    .min()
+  old_bill = model_bill(offers, recipe, market.old_purchase(offers, recipe))
+  verdict = decided(offers, recipe, max_nodes)
+  match verdict {
+    :cheapest(blend) =>
+      expect model_bill(offers, recipe, blend.loads) == blend.cents and least == blend.cents
+    :best_so_far(blend, floor) => {
+      expect model_bill(offers, recipe, blend.loads) == blend.cents
+      expect least is some(bill) and floor <= bill and floor < blend.cents
+      expect old_bill is not some(bill) or blend.cents <= bill
+    }
+    :undecided => expect old_bill is none
+    :impossible => expect least is none
+  }
+
+  verdict
+}
+
+// The figures are round, so that blends often sit right on a limit.
+fn small_market(seed: Int) -> (List<Offer>, Recipe) {
+  var rng = random.new(u64(seed))
+  offers = List.filled_by(
+    rng.below(6),
+    _ => sample(
+      rng.below(4),
+      Money(100 * rng.below(20)),
+      tonnes: Tonnes(10 + 5 * rng.below(3)),
+      moisture: Percent(10 * rng.below(3)),
+      strong: Percent(30 + 10 * rng.below(6)),
+      contamination: Percent(rng.below(5)),
+    ),
+  )
+
+  least = 1 + rng.below(60)
+  var recipe = Recipe { min_dry: Tonnes(least) }
+  if rng.below(3) == 0 { recipe.max_dry = Tonnes(least + rng.below(8)) }
+  if rng.below(3) > 0 { recipe.min_strong_fiber = Percent(40 + 5 * rng.below(6)) }
+  if rng.below(3) > 0 { recipe.max_contamination = Percent(rng.below(4)) }
+  if rng.below(3) == 0 { recipe.max_moisture = Percent(5 * rng.below(4)) }
+  (offers, recipe)
+}
+
+test "every verdict agrees with trying all the purchases" {
+  set_time_limit(120s)
+  var blends = 0
+  for seed in 0..400 {
+    (offers, recipe) = small_market(seed)
+    verdict = check_against_model(offers, recipe, 100_000)
+    expect verdict is :cheapest(_) | :impossible
+    if verdict is :cheapest(_) { blends += 1 }
+    _ = check_against_model(offers, recipe, seed % 4)
+  }
+
+  expect blends >= 100
+}
+
+test "so does the verdict on offers and recipes of any size" (
+  offers: [Offer; 3],
+  recipe: Recipe,
+  max_nodes: u8,
+) {
+  few_loads = offers.map(offer => Offer { ..offer, loads: offer.loads % 5 })
+  _ = check_against_model(few_loads, recipe, max_nodes)
+}
+
+test "no numbers that the limits allow cause an overflow" (offers: List<Offer>, recipe: Recipe) {
+  match decide(market.convert(offers), recipe, [], 200) {
+    :cheapest(blend) | :best_so_far(blend, _) => {
+      expect model_bill(offers, recipe, blend.loads) == blend.cents
+      expect not blend.tightest_first(recipe).is_empty()
+    }
+    :undecided | :impossible => {}
+  }
+}
+
+test "two loads that each miss the recipe can meet it together" {
+  offers = [sample(1, 900, strong: 80, contamination: 4), sample(1, 800, strong: 40)]
+  recipe = Recipe { min_dry: 20, min_strong_fiber: 60, max_contamination: 2 }
+  expect market.old_purchase(offers, recipe) == [0, 1]
+  expect decided(offers, recipe) is :cheapest(blend) and blend.loads == [1, 1]
+  expect decided(offers, recipe, 0) is :undecided
+}
+
+test "with no search at all, a valid old blend is kept" {
+  offers = [sample(2, 1000), sample(1, 400, tonnes: 5)]
+  recipe = Recipe { min_dry: 25 }
+  expect decided(offers, recipe, 0) is :best_so_far(blend, _) and blend.loads == [2, 0]
+  expect decided(offers, recipe) is :cheapest(better) and better.loads == [1, 1]
+}
