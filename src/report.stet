@@ -1,0 +1,122 @@
+// Words a verdict for the buyer. Weights and shares are only rounded here, to be shown.
+import unicode
+import ./blend { Blend, Reading }
+import ./market { Lot }
+import ./plan { Verdict }
+import ./recipe { Limit, Recipe }
+
+pub fn render(lots: [Lot], recipe: Recipe, old_blend: Blend, verdict: Verdict) -> Text {
+  var sections: List<Text> = ["{headline(verdict)}\n"]
+  match verdict {
+    :cheapest(blend) | :best_so_far(blend, _) => {
+      sections.push(purchases(lots, blend))
+      sections.push(bills(recipe, old_blend, blend))
+      sections.push(limits(recipe, blend))
+    }
+    :undecided | :impossible => sections.push(bills(recipe, old_blend, none))
+  }
+
+  sections.join("\n")
+}
+
+fn headline(verdict: Verdict) -> Text {
+  match verdict {
+    :cheapest(_) => "This is the cheapest blend that meets the recipe."
+    :best_so_far(blend, floor) => """
+      This blend meets the recipe, but the search was cut short.
+      Raising --max-nodes could save at most {money(blend.cents - floor)} more.
+      """
+    :undecided => """
+      The search was cut short before it found a blend.
+      There may still be one, so try raising --max-nodes.
+      """
+    :impossible => "No blend of whole loads from these offers meets the recipe."
+  }
+}
+
+fn purchases(lots: [Lot], blend: Blend) -> Text {
+  var rows: List<List<Text>> = [["Seller", "Grade", "Loads", "Offered", "Dry tonnes", "Cost"]]
+  for at, lot in lots {
+    loads = blend.loads[at]
+    if loads == 0 { continue }
+    offer = lot.offer
+    dry = dry_tonnes(i128(loads) * lot.dry.units)
+    cost = money(i128(loads) * offer.price_per_load.units)
+    rows.push([
+      offer.seller,
+      offer.grade,
+      loads.with_commas(),
+      offer.loads.with_commas(),
+      dry,
+      cost,
+    ])
+  }
+
+  rows.push([
+    "Total",
+    "",
+    blend.loads.sum().with_commas(),
+    "",
+    dry_tonnes(blend.dry),
+    money(blend.cents),
+  ])
+  unicode.format_table(rows, [:left, :left, :right, :right, :right, :right])
+}
+
+fn bills(recipe: Recipe, old_blend: Blend, new_blend: Blend?) -> Text {
+  var rows = List<List<Text>>()
+  if new_blend is some(blend) { rows.push(["New bill", money(blend.cents)]) }
+
+  // A blend that misses the recipe is of no use, so there's no saving to be had against it.
+  missed = old_blend.missed_limits(recipe).map(limit => Text(limit.subject)).join(", ")
+  if missed.is_empty() {
+    rows.push(["Old bill", money(old_blend.cents)])
+    if new_blend is some(blend) { rows.push(["Saving", money(old_blend.cents - blend.cents)]) }
+  } else {
+    rows.push([
+      "Old bill",
+      money(old_blend.cents),
+      "for a blend that misses the recipe on {missed}",
+    ])
+  }
+
+  unicode.format_table(rows, [:left, :right])
+}
+
+fn limits(recipe: Recipe, blend: Blend) -> Text {
+  var rows: List<List<Text>> = [["Tightest limits first", "Recipe", "Blend", "Room"]]
+  for reading in blend.tightest_first(recipe) { rows.push(limit_row(reading)) }
+  unicode.format_table(rows, [:left, :right, :right, :right])
+}
+
+// Each figure has three places, which is at least as many as its limit has. So rounding never
+// takes it past the limit.
+fn limit_row(reading: Reading) -> List<Text> {
+  (unit, thousandths) = unit_of(reading.limit)
+  allowed = i128(reading.allowed) * thousandths
+  actual = rounded(reading.amount * thousandths, reading.base)
+  side = if reading.limit.is_minimum { "at least" } else { "at most" }
+  figures = [allowed, actual, (actual - allowed).abs()].map(figure => "{decimal(figure, 3)} {unit}")
+  ["{reading.limit.subject}, {side}"] + figures
+}
+
+// The unit that a limit is shown in, and how many thousandths of it are in one of a Reading's.
+table unit_of(limit: Limit) -> (Str, Int) {
+  :min_dry or :max_dry                                     => ("t", 1)
+  :min_strong_fiber or :max_contamination or :max_moisture => ("%", 10)
+}
+
+fn rounded(amount: i128, base: i128) -> i128 { (2 * amount + base) / (2 * base) }
+
+fn dry_tonnes(units: i128) -> Text { decimal(rounded(units, 10_000), 3) }
+
+fn money(cents: i128) -> Text { decimal(cents, 2) }
+
+// A Decimal would do this, but a total may not fit in its 64 bits.
+fn decimal(units: i128, places: Size) -> Text {
+  require units >= 0
+
+  digits = "{units}".pad_start(places + 1, '0')
+  point = digits.size - places
+  "{digits[..point].with_commas()}.{digits[point..]}"
+}

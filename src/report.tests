@@ -1,0 +1,60 @@
+import ./market
+import ./offer { Offer }
+import ./samples { sample }
+
+test decimal {
+  0, 2                           => "0.00"
+  5, 3                           => "0.005"
+  123_456, 2                     => "1,234.56"
+  100_000_000_000_000_000_001, 2 => "1,000,000,000,000,000,000.01"
+}
+
+test dry_tonnes {
+  189_664_999 => "18.966"
+  189_665_000 => "18.967"
+}
+
+fn lots() -> List<Lot> {
+  market.convert([
+    sample(9, 1000.25, moisture: 25, strong: 50, contamination: 3),
+    Offer { ..sample(9, 1), seller: "Unused" },
+    Offer { ..sample(3, 2000, strong: 75, contamination: 0.5), seller: "Birch", grade: "kraft" },
+  ])
+}
+
+const mill = Recipe { min_dry: 45, min_strong_fiber: 60, max_moisture: 17 }
+
+test "a report has the purchases, both bills and the limits" {
+  verdict = Verdict.cheapest(Blend.of(lots(), [2, 0, 1]))
+  expect render(lots(), mill, Blend.of(lots(), [1, 0, 2]), verdict) == """
+    This is the cheapest blend that meets the recipe.
+
+    Seller  Grade  Loads  Offered  Dry tonnes      Cost
+    Ames    OCC        2        9      30.000  2,000.50
+    Birch   kraft      1        3      20.000  2,000.00
+    Total              3               50.000  4,000.50
+
+    New bill  4,000.50
+    Old bill  5,000.25
+    Saving      999.75
+
+    Tightest limits first     Recipe     Blend     Room
+    strong fiber, at least  60.000 %  60.000 %  0.000 %
+    moisture, at most       17.000 %  16.667 %  0.333 %
+    dry weight, at least    45.000 t  50.000 t  5.000 t
+
+    """
+}
+
+test "no saving is shown against an old blend that misses the recipe" {
+  expect bills(mill, Blend.of(lots(), [3, 0, 0]), Blend.of(lots(), [2, 0, 1])) == """
+    New bill  4,000.50
+    Old bill  3,000.75  for a blend that misses the recipe on strong fiber, moisture
+
+    """
+}
+
+test "a search that's cut short says how much more could be saved" {
+  expect headline(:best_so_far(Blend.of(lots(), [2, 0, 1]), 390_000))
+    .contains("at most 100.50 more")
+}
