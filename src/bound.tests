@@ -6,16 +6,20 @@ fn two_offers(least: Int) -> Problem {
   Problem { prices: [100, 301], offered: [2, 2], rows: [Row { per_load: [10, 20], least }] }
 }
 
+fn of_whole(given: Problem, weights: Weights) -> Bound {
+  of_region(given, given.region(given.trunk()), weights)
+}
+
 test "the right weights give the fractional blend's cost, rounded up" {
   given = two_offers(30)
   weights = Weights { bill: 20, rows: [301], count: 0 }
-  expect of_region(given, given.whole_region(), weights) == :at_least(351)
+  expect of_whole(given, weights) == :at_least(351)
 }
 
 test "weights can show that there's no blend, but not when there's just one" {
   weights = Weights { bill: 0, rows: [1], count: 0 }
-  expect of_region(two_offers(61), two_offers(61).whole_region(), weights) == :no_blend
-  expect of_region(two_offers(60), two_offers(60).whole_region(), weights) == :unknown
+  expect of_whole(two_offers(61), weights) == :no_blend
+  expect of_whole(two_offers(60), weights) == :unknown
 }
 
 test "no weights give a bound above the least bill" (
@@ -27,6 +31,6 @@ test "no weights give a bound above the least bill" (
   given = small_problem(seed)
   least = least_bill(given) else return
   weights = Weights { bill, rows: rows.map(weight => Weight(weight)), count }
-  found = of_region(given, given.whole_region(), weights)
+  found = of_whole(given, weights)
   expect found is :unknown or (found is :at_least(cents) and cents <= least)
 }

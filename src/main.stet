@@ -20,7 +20,7 @@ data Options {
   min_strong_fiber: Share?,        // as a share of the dry weight
   max_contamination: Share?,       // as a share of the dry weight
   max_moisture: Share?,            // as a share of the delivered weight
-  max_nodes: NodeCount = 200_000,  // cut the search short after this many branches
+  max_nodes: NodeCount = 100_000,  // cut the search short after this many branches
 }
   where max_dry_tonnes is not some(most) or dry_tonnes <= most,
     "--dry-tonnes is above --max-dry-tonnes"

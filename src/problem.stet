@@ -24,29 +24,44 @@ pub fn Problem.accepts(self, loads: [Int]) -> Bool {
     and @rows.all(row => total(row.per_load, loads) >= row.least)
 }
 
-pub fn Problem.whole_region(self) -> Region {
-  Region {
-    loads: @offered.map(offered => Range { low: 0, high: offered }),
-    count: Range { low: 0, high: @offered.sum() },
-  }
+// A region, kept as just the ranges that splitting has narrowed, since many wait to be searched.
+pub data Branch { narrowed: List<Narrowed>, count: Range }
+pub data Narrowed { offer: Int, loads: Range }
+
+pub fn Problem.trunk(self) -> Branch {
+  Branch { narrowed: [], count: Range { low: 0, high: @offered.sum() } }
+}
+
+pub fn Problem.region(self, branch: Branch) -> Region {
+  var loads = @offered.map(offered => Range { low: 0, high: offered })
+  for narrowed in branch.narrowed { loads[narrowed.offer] = narrowed.loads }
+  Region { loads, count: branch.count }
 }
 
 // Divides the purchases with at most this many loads, from one offer or in all, from those with
 // more.
 pub type Split = offer(Int, Int) | count(Int)
 
-pub fn Region.split(self, split: Split) -> (Region, Region) {
-  var below = copy self, above = copy self
+// `region` is this branch's own.
+pub fn Branch.split(self, region: Region, split: Split) -> (Branch, Branch) {
   match split {
     :offer(offer, at) => {
-      below.loads[offer].high = at
-      above.loads[offer].low = at + 1
+      (below, above) = region.loads[offer].split(at)
+      (@with_loads(offer, below), @with_loads(offer, above))
     }
     :count(at) => {
-      below.count.high = at
-      above.count.low = at + 1
+      (below, above) = @count.split(at)
+      (Branch { ..self, count: below }, Branch { ..self, count: above })
     }
   }
+}
 
-  (below, above)
+fn Range.split(self, at: Int) -> (Range, Range) {
+  (Range { low: @low, high: at }, Range { low: at + 1, high: @high })
+}
+
+fn Branch.with_loads(self, offer: Int, loads: Range) -> Branch {
+  var narrowed = @narrowed.filter(other => other.offer != offer)
+  narrowed.push(Narrowed { offer, loads })
+  Branch { narrowed, count: @count }
 }

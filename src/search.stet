@@ -4,7 +4,7 @@
 // it has no blend that's cheaper than the best so far. Fractional blends decide the rest: which
 // purchases to try, and where to split.
 import ./bound
-import ./problem { Problem, Range, Region, Split, total }
+import ./problem { Branch, Problem, Range, Region, Split, total }
 import ./simplex { Basis, Simplex }
 
 pub data Found { loads: List<Int>, bill: i128 }
@@ -16,30 +16,30 @@ pub data Outcome {
   nodes: Int,
 }
 
-// A region that's still to be searched, and a bound on the bill of any blend in it.
-type Node { region: Region, floor: i128, basis: Basis }
+// A branch that's still to be searched, and a bound on the bill of any blend in it.
+type Node { branch: Branch, floor: i128, basis: Basis, depth: Int }
 
-// Searches at most `max_nodes` regions for something cheaper than `start`, which needn't be valid.
+// The lowest floor goes first, so that no time is spent on a branch that a better blend would have
+// ruled out. Among equals it's the deepest, which is the nearest to whole loads.
+fn goes_first(a: Node, b: Node) -> Bool { (a.floor, b.depth) < (b.floor, a.depth) }
+
+// Searches at most `max_nodes` branches for something cheaper than `start`, which needn't be valid.
 pub fn cheapest(problem: Problem, start: [Int], max_nodes: Int) -> Outcome {
   simplex = Simplex(problem)
-  var best: Found? = none, nodes = 0
+  var best: Found? = none, nodes = 0, open = Heap<Node>()
   consider(problem, edit best, start)
+  open.push(
+    Node { branch: problem.trunk(), floor: 0, basis: simplex.first_basis(), depth: 0 },
+    goes_first,
+  )
 
-  var open: List<Node> = [
-    Node { region: problem.whole_region(), floor: 0, basis: simplex.first_basis() },
-  ]
-  while open.pop() is some(node) {
-    if not may_improve(best, node.floor) { continue }
-    if nodes >= max_nodes {
-      open.push(node)
-      break
-    }
-
+  while open.pop(goes_first) is some(node) and may_improve(best, node.floor) {
+    if nodes >= max_nodes { return Outcome { best, unsearched: node.floor, nodes } }
     nodes += 1
-    open.append(explore(problem, simplex, node, edit best))
+    for part in take explore(problem, simplex, node, edit best) { open.push(part, goes_first) }
   }
 
-  Outcome { best, unsearched: open.map(node => node.floor).min(), nodes }
+  Outcome { best, unsearched: none, nodes }
 }
 
 fn may_improve(best: Found?, bill: i128) -> Bool { best is not some(found) or bill < found.bill }
@@ -50,10 +50,11 @@ fn consider(problem: Problem, edit best: Found?, loads: [Int]) {
   if may_improve(best, bill) { best = Found { loads, bill } }
 }
 
-// Returns the parts of a node that still have to be searched, with the likeliest last.
+// Returns the parts of a node that still have to be searched.
 fn explore(problem: Problem, simplex: Simplex, node: Node, edit best: Found?) -> List<Node> {
-  solution = simplex.solve(node.region, node.basis)
-  floor = match bound.of_region(problem, node.region, solution.weights) {
+  region = problem.region(node.branch)
+  solution = simplex.solve(region, node.basis)
+  floor = match bound.of_region(problem, region, solution.weights) {
     :no_blend => return []
     :at_least(bill) => max(bill, node.floor)
     :unknown => node.floor
@@ -62,16 +63,13 @@ fn explore(problem: Problem, simplex: Simplex, node: Node, edit best: Found?) ->
   if solution.loads is some(loads) { consider(problem, edit best, nearest_whole(loads)) }
   if not may_improve(best, floor) { return [] }
 
-  split = choose_split(node.region, solution.loads) else {
-    consider(problem, edit best, node.region.loads.map(range => range.low))
+  split = choose_split(region, solution.loads) else {
+    consider(problem, edit best, region.loads.map(range => range.low))
     return []
   }
 
-  (below, above) = node.region.split(split)
-  [
-    Node { region: below, floor, basis: solution.basis },
-    Node { region: above, floor, basis: solution.basis },
-  ]
+  (below, above) = node.branch.split(region, split)
+  [below, above].map(branch => Node { branch, floor, basis: solution.basis, depth: node.depth + 1 })
 }
 
 fn nearest_whole(loads: [F64]) -> List<Int> {

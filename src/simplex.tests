@@ -18,12 +18,12 @@ const two_offers = Problem {
 }
 
 test "the cheap offer is used up, and half a load makes up the weight" {
-  (loads, found) = solved(two_offers, two_offers.whole_region())
+  (loads, found) = solved(two_offers, two_offers.region(two_offers.trunk()))
   expect loads == [2.0, 0.5] and found == :at_least(351)
 }
 
 test "a limit on the number of loads raises the bound, or leaves no blend" {
-  region = two_offers.whole_region()
+  region = two_offers.region(two_offers.trunk())
   expect solved(two_offers, Region { ..region, count: Range { low: 3, high: 4 } }).1
     == :at_least(501)
   expect solved(two_offers, Region { ..region, count: Range { low: 0, high: 1 } }).1 == :no_blend
@@ -32,7 +32,7 @@ test "a limit on the number of loads raises the bound, or leaves no blend" {
 // A blend whose cost equals a true bound is the cheapest.
 test "the fractional blend meets every row, and costs what the bound says" (seed: u32) {
   given = small_problem(seed)
-  (proposed, found) = solved(given, given.whole_region())
+  (proposed, found) = solved(given, given.region(given.trunk()))
   loads = proposed else {
     expect found == :no_blend and least_bill(given) is none
     return
