@@ -185,12 +185,15 @@ fn Simplex.invert(self, basis: [Int]) -> List<List<F64>> {
 // Gives the basic variables the values that make every row come to 0.
 fn Simplex.place_basic(self, edit variables: [Variable], basis: [Int], inverse: [List<F64>]) {
   for at in basis { variables[at].value = 0.0 }
-  for at, variable in copy variables {
-    if variable.value == 0 { continue }
-    for row in 0..basis.size {
-      amount = @entry(row, at) * variable.value
-      for slot, basic in basis { variables[basic].value -= inverse[slot][row] * amount }
-    }
+  var excesses = List<F64>()
+  for row, scaled in @rows {
+    var excess = -variables[scaled.values.size + row].value
+    for at, value in scaled.values { excess += value * variables[at].value }
+    excesses.push(excess)
+  }
+
+  for slot, at in basis {
+    for row, excess in excesses { variables[at].value -= inverse[slot][row] * excess }
   }
 }
 
