@@ -12,13 +12,47 @@ pub data Range { low: Int, high: Int }
 // The purchases whose loads from each offer, and whose number of loads in all, are in these ranges.
 pub data Region { loads: List<Range>, count: Range }
 
+// The total over the first `offers` offers.
+pub spec fn total_of_first(offers: Int, per_load: [Int], loads: [Int]) -> Int {
+  if offers <= 0 or offers > per_load.size or offers > loads.size { return 0 }
+  total_of_first(offers - 1, per_load, loads) + per_load[offers - 1] * loads[offers - 1]
+}
+
+pub spec fn exact_total(per_load: [Int], loads: [Int]) -> Int {
+  total_of_first(loads.size, per_load, loads)
+}
+
+pub spec fn is_blend(problem: Problem, loads: [Int]) -> Bool {
+  loads.size == problem.offered.size
+    and (every at in 0..loads.size { 0 <= loads[at] <= problem.offered[at] })
+    and every row in problem.rows { exact_total(row.per_load, loads) >= row.least }
+}
+
+pub spec fn in_range(range: Range, value: Int) -> Bool { range.low <= value <= range.high }
+
+pub spec fn in_region(region: Region, loads: [Int]) -> Bool {
+  loads.size == region.loads.size
+    and (every at in 0..loads.size { in_range(region.loads[at], loads[at]) })
+    and in_range(region.count, loads.sum())
+}
+
 pub fn total(per_load: [Int], loads: [Int]) -> i128 {
+  require per_load.size == loads.size
+  claim result == exact_total(per_load, loads)
+
   var sum: i128 = 0
-  for at, taken in loads { sum += i128(per_load[at]) * taken }
+  for at, taken in loads {
+    invariant sum == total_of_first(at, per_load, loads)
+
+    sum += i128(per_load[at]) * taken
+  }
+
   sum
 }
 
 pub fn Problem.accepts(self, loads: [Int]) -> Bool {
+  claim result == is_blend(self, loads)
+
   loads.size == @offered.size
     and (every at in 0..loads.size { 0 <= loads[at] <= @offered[at] })
     and @rows.all(row => total(row.per_load, loads) >= row.least)
