@@ -5,7 +5,9 @@
 pub data Row { per_load: List<Int>, least: Int }
 
 pub data Problem { prices: List<Int>, offered: List<Int>, rows: List<Row> }
-  where offered.size == prices.size and rows.all(row => row.per_load.size == prices.size)
+  where offered.size == prices.size
+    and rows.all(row => row.per_load.size == prices.size)
+    and prices.all(price => price >= 0)
 
 pub data Range { low: Int, high: Int }
 
@@ -62,14 +64,42 @@ pub fn Problem.accepts(self, loads: [Int]) -> Bool {
 pub data Branch { narrowed: List<Narrowed>, count: Range }
 pub data Narrowed { offer: Int, loads: Range }
 
+pub spec fn in_branch(branch: Branch, loads: [Int]) -> Bool {
+  in_range(branch.count, loads.sum()) and every narrowed in branch.narrowed {
+    0 <= narrowed.offer < loads.size and in_range(narrowed.loads, loads[narrowed.offer])
+  }
+}
+
 pub fn Problem.trunk(self) -> Branch {
+  claim every loads: List<Int> {
+    if is_blend(self, loads) {
+      in_branch(result, loads) and exact_total(@prices, loads) >= 0
+    }
+  } by {
+    if is_blend(self, loads) { totals_are_in_range(self, loads, loads.size) }
+  }
+
   Branch { narrowed: [], count: Range { low: 0, high: @offered.sum() } }
 }
 
 pub fn Problem.region(self, branch: Branch) -> Region {
-  var loads = @offered.map(offered => Range { low: 0, high: offered })
-  for narrowed in branch.narrowed { loads[narrowed.offer] = narrowed.loads }
-  Region { loads, count: branch.count }
+  claim every loads: List<Int> {
+    if is_blend(self, loads) and in_branch(branch, loads) { in_region(result, loads) }
+  }
+
+  var ranges = @offered.map(offered => Range { low: 0, high: offered })
+  for narrowed in branch.narrowed {
+    invariant ranges.size == @offered.size
+    invariant every loads: List<Int> {
+      if is_blend(self, loads) and in_branch(branch, loads) {
+        every at in 0..loads.size { in_range(ranges[at], loads[at]) }
+      }
+    }
+
+    ranges[narrowed.offer] = narrowed.loads
+  }
+
+  Region { loads: ranges, count: branch.count }
 }
 
 // Divides the purchases with at most this many loads, from one offer or in all, from those with
@@ -78,6 +108,12 @@ pub type Split = offer(Int, Int) | count(Int)
 
 // `region` is this branch's own.
 pub fn Branch.split(self, region: Region, split: Split) -> (Branch, Branch) {
+  claim every loads: List<Int> {
+    if in_branch(self, loads) and in_region(region, loads) {
+      in_branch(result.0, loads) or in_branch(result.1, loads)
+    }
+  }
+
   match split {
     :offer(offer, at) => {
       (below, above) = region.loads[offer].split(at)
@@ -98,4 +134,12 @@ fn Branch.with_loads(self, offer: Int, loads: Range) -> Branch {
   var narrowed = @narrowed.filter(other => other.offer != offer)
   narrowed.push(Narrowed { offer, loads })
   Branch { narrowed, count: @count }
+}
+
+proof fn totals_are_in_range(problem: Problem, loads: [Int], offers: Int) {
+  require is_blend(problem, loads), 0 <= offers <= loads.size
+  claim 0 <= loads[..offers].sum() <= problem.offered[..offers].sum()
+  claim total_of_first(offers, problem.prices, loads) >= 0
+
+  if offers > 0 { totals_are_in_range(problem, loads, offers - 1) }
 }

@@ -4,7 +4,9 @@
 // it has no blend that's cheaper than the best so far. Fractional blends decide the rest: which
 // purchases to try, and where to split.
 import ./bound
-import ./problem { Branch, Problem, Range, Region, Split, total }
+import ./problem {
+  Branch, Problem, Range, Region, Split, exact_total, in_branch, in_region, is_blend, total,
+}
 import ./simplex { Basis, Simplex }
 
 pub data Found { loads: List<Int>, bill: i128 }
@@ -23,53 +25,141 @@ type Node { branch: Branch, floor: i128, basis: Basis, depth: Int }
 // ruled out. Among equals it's the deepest, which is the nearest to whole loads.
 fn goes_first(a: Node, b: Node) -> Bool { (a.floor, b.depth) < (b.floor, a.depth) }
 
+pub spec fn is_sound(problem: Problem, best: Found?) -> Bool {
+  best is not some(found)
+    or (is_blend(problem, found.loads) and found.bill == exact_total(problem.prices, found.loads))
+}
+
+// Whether `best` costs no more than these loads.
+pub spec fn is_matched(problem: Problem, best: Found?, loads: [Int]) -> Bool {
+  best is some(found) and found.bill <= exact_total(problem.prices, loads)
+}
+
+spec fn in_node(problem: Problem, node: Node, loads: [Int]) -> Bool {
+  in_branch(node.branch, loads) and node.floor <= exact_total(problem.prices, loads)
+}
+
+spec fn is_no_worse(best: Found?, earlier: Found?) -> Bool {
+  earlier is not some(was) or (best is some(found) and found.bill <= was.bill)
+}
+
 // Searches at most `max_nodes` branches for something cheaper than `start`, which needn't be valid.
 pub fn cheapest(problem: Problem, start: [Int], max_nodes: Int) -> Outcome {
+  require max_nodes >= 0
+  claim is_sound(problem, result.best)
+  claim if is_blend(problem, start) { is_matched(problem, result.best, start) }
+
+  // No blend is overlooked.
+  claim every loads: List<Int> {
+    if is_blend(problem, loads) {
+      is_matched(problem, result.best, loads)
+        or (result.unsearched is some(floor) and floor <= exact_total(problem.prices, loads))
+    }
+  }
+
+  // It only gives up when it has to.
+  claim result.nodes <= max_nodes
+  claim if result.unsearched is some(floor) {
+    result.nodes == max_nodes and may_improve(result.best, floor)
+  }
+
   simplex = Simplex(problem)
   var best: Found? = none, nodes = 0, open = Heap<Node>()
   consider(problem, edit best, start)
-  open.push(
-    Node { branch: problem.trunk(), floor: 0, basis: simplex.first_basis(), depth: 0 },
-    goes_first,
-  )
+  add(edit open, Node { branch: problem.trunk(), floor: 0, basis: simplex.first_basis(), depth: 0 })
 
-  while open.pop(goes_first) is some(node) and may_improve(best, node.floor) {
+  loop {
+    invariant nodes <= max_nodes and is_sound(problem, best)
+    invariant if is_blend(problem, start) { is_matched(problem, best, start) }
+    invariant is_heap(open.items(), goes_first)
+    invariant every loads: List<Int> {
+      if is_blend(problem, loads) {
+        is_matched(problem, best, loads)
+          or any node in open.items() { in_node(problem, node, loads) }
+      }
+    }
+
+    node = take_first(edit open) else break
+    if not may_improve(best, node.floor) { break }
     if nodes >= max_nodes { return Outcome { best, unsearched: node.floor, nodes } }
     nodes += 1
-    for part in take explore(problem, simplex, node, edit best) { open.push(part, goes_first) }
+    if explore(problem, simplex, node, edit best) is some((below, above)) {
+      add(edit open, below)
+      add(edit open, above)
+    }
   }
 
   Outcome { best, unsearched: none, nodes }
 }
 
+fn add(edit open: Heap<Node>, take node: Node) {
+  claim if is_heap(old open.items(), goes_first) { is_heap(open.items(), goes_first) }
+  claim open.items().has(old node)
+  claim every other in old open.items() { open.items().has(other) }
+
+  open.push(node, goes_first)
+}
+
+fn take_first(edit open: Heap<Node>) -> Node? {
+  proved require is_heap(open.items(), goes_first)
+  claim is_heap(open.items(), goes_first)
+  claim every other in old open.items() {
+    result is some(first)
+      and first.floor <= other.floor
+      and (other == first or open.items().has(other))
+  }
+
+  open.pop(goes_first)
+}
+
 fn may_improve(best: Found?, bill: i128) -> Bool { best is not some(found) or bill < found.bill }
 
 fn consider(problem: Problem, edit best: Found?, loads: [Int]) {
+  claim if is_sound(problem, old best) { is_sound(problem, best) }
+  claim is_no_worse(best, old best)
+  claim if is_blend(problem, loads) { is_matched(problem, best, loads) }
+
   if not problem.accepts(loads) { return }
   bill = total(problem.prices, loads)
   if may_improve(best, bill) { best = Found { loads, bill } }
 }
 
-// Returns the parts of a node that still have to be searched.
-fn explore(problem: Problem, simplex: Simplex, node: Node, edit best: Found?) -> List<Node> {
+// Returns the two halves of a node, or none if it has nothing better than `best`.
+fn explore(problem: Problem, simplex: Simplex, node: Node, edit best: Found?) -> (Node, Node)? {
+  claim if is_sound(problem, old best) { is_sound(problem, best) }
+  claim is_no_worse(best, old best)
+  claim every loads: List<Int> {
+    if is_blend(problem, loads) and in_node(problem, node, loads) {
+      is_matched(problem, best, loads)
+        or (result is some((below, above))
+          and (in_node(problem, below, loads) or in_node(problem, above, loads)))
+    }
+  }
+
   region = problem.region(node.branch)
   solution = simplex.solve(region, node.basis)
   floor = match bound.of_region(problem, region, solution.weights) {
-    :no_blend => return []
+    :no_blend => return none
     :at_least(bill) => max(bill, node.floor)
     :unknown => node.floor
   }
 
   if solution.loads is some(loads) { consider(problem, edit best, nearest_whole(loads)) }
-  if not may_improve(best, floor) { return [] }
+  if not may_improve(best, floor) { return none }
 
   split = choose_split(region, solution.loads) else {
-    consider(problem, edit best, region.loads.map(range => range.low))
-    return []
+    only = region.loads.map(range => range.low)
+    prove every loads: List<Int> {
+      if in_region(region, loads) { loads == only }
+    }
+
+    consider(problem, edit best, only)
+    return none
   }
 
   (below, above) = node.branch.split(region, split)
-  [below, above].map(branch => Node { branch, floor, basis: solution.basis, depth: node.depth + 1 })
+  half = Node { branch: below, floor, basis: solution.basis, depth: node.depth + 1 }
+  (half, Node { ..half, branch: above })
 }
 
 fn nearest_whole(loads: [F64]) -> List<Int> {
@@ -78,6 +168,10 @@ fn nearest_whole(loads: [F64]) -> List<Int> {
 
 // Returns none if the region has just one purchase.
 fn choose_split(region: Region, fractional: List<F64>?) -> Split? {
+  claim if result is none {
+    every range in region.loads { range.low >= range.high }
+  }
+
   if fractional is some(loads) {
     count = loads.sum()
     if inside(region.count, count) is some(at) { return :count(at) }
