@@ -1,6 +1,8 @@
 // A purchase of whole loads, and how it stands against a recipe. All of the arithmetic is exact.
 import ./market { Lot }
+import ./problem { exact_total }
 import ./recipe { Limit, Recipe }
+import ./rules
 
 pub type Blend {
   pub readonly loads: List<Int>,  // from each lot
@@ -15,14 +17,19 @@ pub type Blend {
 }
 
 fn total(lots: [Lot], loads: [Int], per_load: fn(Lot) -> Int) -> i128 {
-  var sum: i128 = 0
-  for at, lot in lots { sum += i128(loads[at]) * per_load(lot) }
-  sum
+  problem.total(lots.map(per_load), loads)
 }
 
 pub fn Blend.of(lots: [Lot], loads: [Int]) -> Blend {
   require loads.size == lots.size
+  claim result.loads == loads and result.cents == rules.bill(lots, loads)
+  claim weighs(result, lots)
 
+  prove lots.map(lot => lot.dry.units) == rules.dry_weights(lots)
+  prove lots.map(lot => lot.dry.units * lot.offer.strong_fiber.units)
+    == rules.strong_fiber_weights(lots)
+  prove lots.map(lot => lot.dry.units * lot.offer.contamination.units)
+    == rules.contamination_weights(lots)
   Blend {
     loads,
     cents: total(lots, loads, lot => lot.offer.price_per_load.units),
@@ -32,6 +39,14 @@ pub fn Blend.of(lots: [Lot], loads: [Int]) -> Blend {
     contamination: total(lots, loads, lot => lot.dry.units * lot.offer.contamination.units),
     moisture: total(lots, loads, lot => lot.offer.tonnes_per_load.units * lot.offer.moisture.units),
   }
+}
+
+spec fn weighs(blend: Blend, lots: [Lot]) -> Bool {
+  blend.kilograms == exact_total(rules.delivered_weights(lots), blend.loads)
+    and blend.dry == exact_total(rules.dry_weights(lots), blend.loads)
+    and blend.strong_fiber == exact_total(rules.strong_fiber_weights(lots), blend.loads)
+    and blend.contamination == exact_total(rules.contamination_weights(lots), blend.loads)
+    and blend.moisture == exact_total(rules.water_weights(lots), blend.loads)
 }
 
 // The blend's figure for one limit is the fraction `amount / base`. Like `allowed`, it's in
@@ -58,6 +73,13 @@ pub fn Reading.room(self) -> i128 {
 
 pub fn Blend.missed_limits(self, recipe: Recipe) -> List<Limit> {
   Limit.all.filter(limit => @reading(recipe, limit) is some(reading) and reading.room() < 0)
+}
+
+// A blend is said to miss the recipe just when it does.
+pub proof fn misses_are_exact(lots: [Lot], recipe: Recipe, loads: [Int]) {
+  require loads.size == lots.size
+  claim Blend.of(lots, loads).missed_limits(recipe).is_empty()
+    == rules.meets_recipe(lots, recipe, loads)
 }
 
 // The room as a share of the limit itself, in millionths, so that limits in different units can be

@@ -5,7 +5,7 @@
 // region is easy to find. Any weights give a true bound, and those of the cheapest fractional blend
 // give that blend's cost.
 import ./problem {
-  Problem, Range, Region, exact_total, in_range, in_region, is_blend, total_of_first,
+  Problem, Range, Region, exact_total, in_range, in_region, is_blend, total_of_first, total_of_mix,
 }
 
 // The weights are whole numbers, and stand for fractions over `bill`. With a `bill` of 0, they can
@@ -88,7 +88,7 @@ fn subtract(edit net_prices: [i128], per_load: [Int], weight: i128) {
         == exact_total(old net_prices, loads) - weight * exact_total(per_load, loads)
     }
   } by {
-    total_of_difference(loads.size, net_prices, old net_prices, per_load, weight, loads)
+    total_of_mix(net_prices, 1, old net_prices, -weight, per_load, loads, loads.size)
   }
 
   for at, amount in per_load {
@@ -136,26 +136,5 @@ proof fn total_of_scaled(
 
   if offers > 0 {
     total_of_scaled(offers - 1, scaled, prices, factor, less, loads)
-  }
-}
-
-proof fn total_of_difference(
-  offers: Int,
-  difference: [Int],
-  from: [Int],
-  less: [Int],
-  weight: Int,
-  loads: [Int],
-) {
-  require 0 <= offers <= loads.size,
-    difference.size == loads.size,
-    from.size == loads.size,
-    less.size == loads.size
-  require every at in 0..loads.size { difference[at] == from[at] - less[at] * weight }
-  claim total_of_first(offers, difference, loads)
-    == total_of_first(offers, from, loads) - weight * total_of_first(offers, less, loads)
-
-  if offers > 0 {
-    total_of_difference(offers - 1, difference, from, less, weight, loads)
   }
 }

@@ -11,6 +11,8 @@ pub type Lot { pub readonly offer: Offer, pub readonly dry: DryTonnes }
 pub type PythonError = raised(Text) | no_answer | wrong_dry_weight | loads_not_on_offer
 
 pub fn convert(offers: [Offer]) -> List<Lot> {
+  claim if succeeds { result.map(lot => lot.offer) == offers }
+
   weights = match OldBuyer.dry_weights(offers) {
     :ok(weights) => weights
     :failed(error) => fail PythonError.raised(error.message)

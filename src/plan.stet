@@ -1,8 +1,11 @@
 // Decides what to buy: turns a recipe into the search's rows, and its outcome into a verdict.
+part proofs/plan
+
 import ./blend { Blend }
 import ./market { Lot }
-import ./problem { Problem, Row }
+import ./problem { Problem, Row, exact_total, is_blend, total_of_mix }
 import ./recipe { Limit, Recipe }
+import ./rules { bill, is_valid }
 import ./search
 
 pub type Verdict =
@@ -13,6 +16,30 @@ pub type Verdict =
 
 // `old_loads` is the old buyer's purchase, which is the one to beat if it meets the recipe.
 pub fn decide(lots: [Lot], recipe: Recipe, old_loads: [Int], max_nodes: Int) -> Verdict {
+  require max_nodes >= 0
+
+  // A blend is whole loads that are on offer, it meets every limit, and its bill is right.
+  claim if result is :cheapest(blend) | :best_so_far(blend, _) {
+    is_valid(lots, recipe, blend.loads) and blend.cents == bill(lots, blend.loads)
+  }
+
+  // If the old blend is valid, there's always a blend, and it costs no more.
+  claim if is_valid(lots, recipe, old_loads) {
+    result is :cheapest(blend) | :best_so_far(blend, _) and blend.cents <= bill(lots, old_loads)
+  }
+
+  // No valid purchase contradicts the verdict.
+  claim every loads: List<Int> {
+    if is_valid(lots, recipe, loads) {
+      match result {
+        :cheapest(blend) => blend.cents <= bill(lots, loads)
+        :best_so_far(_, floor) => floor <= bill(lots, loads)
+        :undecided => true
+        :impossible => false
+      }
+    }
+  }
+
   outcome = search.cheapest(as_problem(lots, recipe), old_loads, max_nodes)
   found = outcome.best else return if outcome.unsearched is none { :impossible } else { :undecided }
   blend = Blend.of(lots, found.loads)
@@ -20,11 +47,10 @@ pub fn decide(lots: [Lot], recipe: Recipe, old_loads: [Int], max_nodes: Int) -> 
 }
 
 fn as_problem(lots: [Lot], recipe: Recipe) -> Problem {
-  var rows = List<Row>()
-  for limit in Limit.all {
-    if recipe.allowed(limit) is some(allowed) { rows.push(as_row(lots, limit, allowed)) }
-  }
+  claim result.prices == lots.map(lot => lot.offer.price_per_load.units)
+  claim every loads: List<Int> { is_blend(result, loads) == is_valid(lots, recipe, loads) }
 
+  rows = Limit.all.filter_map(limit => as_row(lots, limit, try recipe.allowed(limit)))
   Problem {
     prices: lots.map(lot => lot.offer.price_per_load.units),
     offered: lots.map(lot => lot.offer.loads),
@@ -33,6 +59,18 @@ fn as_problem(lots: [Lot], recipe: Recipe) -> Problem {
 }
 
 fn as_row(lots: [Lot], limit: Limit, allowed: Int) -> Row {
+  claim result.per_load.size == lots.size
+  claim every loads: List<Int> {
+    if loads.size == lots.size {
+      (exact_total(result.per_load, loads) >= result.least)
+        == meets_limit(lots, limit, allowed, loads)
+    }
+  } by {
+    if loads.size == lots.size {
+      total_of_margins(lots, limit, allowed, result.per_load, loads)
+    }
+  }
+
   least = match limit {
     :min_dry => allowed * 10_000
     :max_dry => -allowed * 10_000
@@ -45,6 +83,8 @@ fn as_row(lots: [Lot], limit: Limit, allowed: Int) -> Row {
 // What one load does for a limit. A limit on a share holds when the loads' margins add up to 0 or
 // more, which needs no division.
 fn margin(lot: Lot, limit: Limit, allowed: Int) -> Int {
+  claim result == exact_margin(lot, limit, allowed)
+
   offer = lot.offer
   match limit {
     :min_dry => lot.dry.units

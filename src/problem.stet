@@ -143,3 +143,24 @@ proof fn totals_are_in_range(problem: Problem, loads: [Int], offers: Int) {
 
   if offers > 0 { totals_are_in_range(problem, loads, offers - 1) }
 }
+
+// Totals are linear in what each load counts for.
+pub proof fn total_of_mix(
+  mix: [Int],
+  a: Int,
+  first: [Int],
+  b: Int,
+  second: [Int],
+  loads: [Int],
+  offers: Int,
+) {
+  require 0 <= offers <= loads.size,
+    mix.size == loads.size,
+    first.size == loads.size,
+    second.size == loads.size
+  require every at in 0..loads.size { mix[at] == a * first[at] + b * second[at] }
+  claim total_of_first(offers, mix, loads)
+    == a * total_of_first(offers, first, loads) + b * total_of_first(offers, second, loads)
+
+  if offers > 0 { total_of_mix(mix, a, first, b, second, loads, offers - 1) }
+}

@@ -1,0 +1,59 @@
+// What it means for a purchase to be allowed, for the claims to use. It's written from the offers'
+// own figures, in exact arithmetic, and calls none of the program's code.
+//
+// A weight counts kilograms and a share hundredths of a percent, so a whole is 10,000.
+import ./market { Lot }
+import ./offer { Offer }
+import ./problem { exact_total }
+import ./recipe { Recipe }
+
+// Whole loads, and no more than each seller offers.
+pub spec fn is_on_offer(lots: [Lot], loads: [Int]) -> Bool {
+  loads.size == lots.size and every at in 0..loads.size { 0 <= loads[at] <= lots[at].offer.loads }
+}
+
+pub spec fn bill(lots: [Lot], loads: [Int]) -> Int {
+  exact_total(lots.map(lot => lot.offer.price_per_load.units), loads)
+}
+
+pub spec fn meets_recipe(lots: [Lot], recipe: Recipe, loads: [Int]) -> Bool {
+  delivered = exact_total(delivered_weights(lots), loads)
+  dry = exact_total(dry_weights(lots), loads)
+  strong_fiber = exact_total(strong_fiber_weights(lots), loads)
+  contamination = exact_total(contamination_weights(lots), loads)
+  water = exact_total(water_weights(lots), loads)
+
+  dry >= recipe.min_dry.units * 10_000
+    and (recipe.max_dry is not some(most) or dry <= most.units * 10_000)
+    and (recipe.min_strong_fiber is not some(least) or strong_fiber >= least.units * dry)
+    and (recipe.max_contamination is not some(most) or contamination <= most.units * dry)
+    and (recipe.max_moisture is not some(most) or water <= most.units * delivered)
+}
+
+pub spec fn is_valid(lots: [Lot], recipe: Recipe, loads: [Int]) -> Bool {
+  is_on_offer(lots, loads) and meets_recipe(lots, recipe, loads)
+}
+
+// These are for one load of each lot. Each share that a weight is multiplied by makes its units
+// 10,000 times finer.
+pub spec fn delivered_weights(lots: [Lot]) -> [Int] {
+  lots.map(lot => lot.offer.tonnes_per_load.units)
+}
+
+pub spec fn water_weights(lots: [Lot]) -> [Int] {
+  lots.map(lot => lot.offer.tonnes_per_load.units * lot.offer.moisture.units)
+}
+
+pub spec fn dry_weights(lots: [Lot]) -> [Int] { lots.map(lot => dry_weight(lot.offer)) }
+
+pub spec fn strong_fiber_weights(lots: [Lot]) -> [Int] {
+  lots.map(lot => dry_weight(lot.offer) * lot.offer.strong_fiber.units)
+}
+
+pub spec fn contamination_weights(lots: [Lot]) -> [Int] {
+  lots.map(lot => dry_weight(lot.offer) * lot.offer.contamination.units)
+}
+
+pub spec fn dry_weight(offer: Offer) -> Int {
+  offer.tonnes_per_load.units * (10_000 - offer.moisture.units)
+}
