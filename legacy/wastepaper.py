@@ -80,7 +80,8 @@ class Order:
         off_spec.sort(key=lambda i: self.load_margins[i][limit] / self.load_dry[i])
         for index in off_spec:
             while premium and self.loads[index] > 0 and self.margins[limit] < 0:
-                self.add(index, -1)
+                # One load at a time, unless there are so many that it would take all day.
+                self.add(index, -max(1, self.loads[index] // 100))
                 self.fill(premium)
 
 

@@ -39,6 +39,12 @@ class OldBuyer(unittest.TestCase):
         offers = [offer(1, 900, strong=50), offer(1, 1000, strong=10), offer(9, 2000, strong=80)]
         self.assertEqual(buy(offers, Recipe(Decimal(40), min_strong_fiber=60)), [1, 0, 1])
 
+    def test_a_huge_order_is_patched_in_batches(self):
+        offers = [offer(10**6, 1000, strong=40), offer(10**6, 2000, strong=80)]
+        cheap, premium = buy(offers, Recipe(Decimal(20 * 10**6), min_strong_fiber=60))
+        self.assertEqual(cheap + premium, 10**6)
+        self.assertTrue(495_000 <= cheap <= 500_000)
+
     def test_it_stops_when_the_loads_run_out(self):
         self.assertEqual(buy([], Recipe(Decimal(80))), [])
         self.assertEqual(buy([offer(2, 1000), offer(0, 1)], Recipe(Decimal(80))), [2, 0])
