@@ -34,5 +34,10 @@ expect_text out 'cut short'
 expect_exit 2 "$PROGRAM" missing --dry-tonnes 400
 expect_text err 'no such file or folder'
 
+if [ -w /dev/full ]; then
+  expect_exit 4 sh -c '"$PROGRAM" offers.csv --dry-tonnes 400 > /dev/full'
+  expect_text err 'the output is incomplete'
+fi
+
 expect_exit 0 "$PROGRAM" --help
 expect_text out usage
