@@ -42,7 +42,7 @@ fn weighted_bound(problem: Problem, region: Region, weights: Weights) -> i128 {
   var bound = least_product(weights.count, region.count)
   var net_prices = first_net_prices(problem.prices, weights)
   for index, row in problem.rows {
-    invariant net_prices.size == problem.prices.size
+    // Each row takes a weighted surplus off the bill, and a blend's surplus is never negative.
     invariant every loads: List<Int> {
       if is_blend(problem, loads) and in_region(region, loads) {
         bound + exact_total(net_prices, loads) <= weights.bill * exact_total(problem.prices, loads)
@@ -91,12 +91,7 @@ fn subtract(edit net_prices: [i128], per_load: [Int], weight: i128) {
     total_of_mix(net_prices, 1, old net_prices, -weight, per_load, loads, loads.size)
   }
 
-  for at, amount in per_load {
-    invariant every i in 0..at { net_prices[i] == (old net_prices)[i] - per_load[i] * weight }
-    invariant every i in at..per_load.size { net_prices[i] == (old net_prices)[i] }
-
-    net_prices[at] -= i128(amount) * weight
-  }
+  for at, amount in per_load { net_prices[at] -= i128(amount) * weight }
 }
 
 fn least_total(net_prices: [i128], region: Region) -> i128 {

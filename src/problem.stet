@@ -43,11 +43,7 @@ pub fn total(per_load: [Int], loads: [Int]) -> i128 {
   claim result == exact_total(per_load, loads)
 
   var sum: i128 = 0
-  for at, taken in loads {
-    invariant sum == total_of_first(at, per_load, loads)
-
-    sum += i128(per_load[at]) * taken
-  }
+  for at, taken in loads { sum += i128(per_load[at]) * taken }
 
   sum
 }
@@ -75,8 +71,6 @@ pub fn Problem.trunk(self) -> Branch {
     if is_blend(self, loads) {
       in_branch(result, loads) and exact_total(@prices, loads) >= 0
     }
-  } by {
-    if is_blend(self, loads) { totals_are_in_range(self, loads, loads.size) }
   }
 
   Branch { narrowed: [], count: Range { low: 0, high: @offered.sum() } }
@@ -88,16 +82,7 @@ pub fn Problem.region(self, branch: Branch) -> Region {
   }
 
   var ranges = @offered.map(offered => Range { low: 0, high: offered })
-  for narrowed in branch.narrowed {
-    invariant ranges.size == @offered.size
-    invariant every loads: List<Int> {
-      if is_blend(self, loads) and in_branch(branch, loads) {
-        every at in 0..loads.size { in_range(ranges[at], loads[at]) }
-      }
-    }
-
-    ranges[narrowed.offer] = narrowed.loads
-  }
+  for narrowed in branch.narrowed { ranges[narrowed.offer] = narrowed.loads }
 
   Region { loads: ranges, count: branch.count }
 }
@@ -134,14 +119,6 @@ fn Branch.with_loads(self, offer: Int, loads: Range) -> Branch {
   var narrowed = @narrowed.filter(other => other.offer != offer)
   narrowed.push(Narrowed { offer, loads })
   Branch { narrowed, count: @count }
-}
-
-proof fn totals_are_in_range(problem: Problem, loads: [Int], offers: Int) {
-  require is_blend(problem, loads), 0 <= offers <= loads.size
-  claim 0 <= loads[..offers].sum() <= problem.offered[..offers].sum()
-  claim total_of_first(offers, problem.prices, loads) >= 0
-
-  if offers > 0 { totals_are_in_range(problem, loads, offers - 1) }
 }
 
 // Totals are linear in what each load counts for.

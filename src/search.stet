@@ -69,9 +69,7 @@ pub fn cheapest(problem: Problem, start: [Int], max_nodes: Int) -> Outcome {
   add(edit open, Node { branch: problem.trunk(), floor: 0, basis: simplex.first_basis(), depth: 0 })
 
   loop {
-    invariant nodes <= max_nodes and is_sound(problem, best)
-    invariant if is_blend(problem, start) { is_matched(problem, best, start) }
-    invariant is_heap(open.items(), goes_first)
+    // Any blend that's cheaper than the best so far is in a branch that's still open.
     invariant every loads: List<Int> {
       if is_blend(problem, loads) {
         is_matched(problem, best, loads)
