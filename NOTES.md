@@ -15,3 +15,19 @@
 4. We're only told that no blend exists when none does. A search that's cut short says so.
 5. A blend is only called the cheapest when it is, and no blend costs less than a quoted bound.
 6. A bill is the sum of the loads bought, at their sellers' prices.
+
+## Other rules
+- A blend that's exactly on a limit meets it.
+- A limit's tightness is its room as a share of the limit itself. Limits that tie to a millionth are
+  in the order of the options. A maximum of 0 counts as tight, and a minimum of 0 comes last.
+- The report rounds weights and shares to three places, so a room of 0.000 may be slightly more.
+- The old buyer knows nothing of `--max-dry-tonnes`, and only patches with loads that meet every
+  quality limit by themselves. If its blend misses the recipe, its bill is shown with what it
+  misses, and with no saving. The new bill may then be the higher one.
+- Among blends of the same cost, the old buyer's is kept, or else the first one found.
+- Each line of the file is an offer of its own, even if a seller has several. Other columns are ignored.
+- One bad line refuses the whole file. A figure with too many places is refused, and not rounded.
+- An offer's strong fiber and contamination can't add up to over 100%, its moisture has to be below
+  100%, and its price can't be negative.
+- So that the arithmetic fits, an offer has at most 1,000,000 loads, a load weighs at most 1,000
+  tonnes and costs at most 1,000,000,000, and a recipe's weights are at most 1,000,000,000 tonnes.
