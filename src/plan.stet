@@ -40,6 +40,15 @@ pub fn decide(lots: [Lot], recipe: Recipe, old_loads: [Int], max_nodes: Int) -> 
     }
   }
 
+  // It only gives up once it has searched all the branches that it may.
+  claim search.explore.calls.size <= max_nodes
+  claim if result is :best_so_far(_, _) | :undecided { search.explore.calls.size == max_nodes }
+
+  // A floor is the search's own, and leaves something to save.
+  claim if result is :best_so_far(blend, floor) {
+    floor < blend.cents and any search.cheapest returned found { found.unsearched == floor }
+  }
+
   outcome = search.cheapest(as_problem(lots, recipe), old_loads, max_nodes)
   found = outcome.best else return if outcome.unsearched is none { :impossible } else { :undecided }
   blend = Blend.of(lots, found.loads)

@@ -124,3 +124,30 @@ test "with no search at all, a valid old blend is kept" {
   expect decided(offers, recipe, 0) is :best_so_far(blend, _) and blend.loads == [2, 0]
   expect decided(offers, recipe) is :cheapest(better) and better.loads == [1, 1]
 }
+
+test "after one branch, the floor is the cost of the cheapest fractional blend" {
+  offers = [sample(2, 1000), sample(1, 400, tonnes: 5)]
+  expect decided(offers, Recipe { min_dry: 25 }, 1) is :best_so_far(_, 125_000)
+}
+
+test "more branches never raise the bill or lower the floor, and settle it in the end" (seed: u32) {
+  (offers, recipe) = small_market(seed)
+  lots = market.convert(offers)
+  var last_bill = i128.max_value(), last_floor: i128 = 0
+  for max_nodes in 0..1_000 {
+    match decide(lots, recipe, [], max_nodes) {
+      :cheapest(blend) => {
+        expect last_floor <= blend.cents <= last_bill
+        return
+      }
+      :best_so_far(blend, floor) => {
+        expect last_floor <= floor and blend.cents <= last_bill
+        (last_bill, last_floor) = (blend.cents, floor)
+      }
+      :undecided => expect last_bill == i128.max_value()
+      :impossible => return
+    }
+  }
+
+  panic("a small market wasn't settled")
+}

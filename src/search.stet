@@ -58,7 +58,7 @@ pub fn cheapest(problem: Problem, start: [Int], max_nodes: Int) -> Outcome {
   }
 
   // It only gives up when it has to.
-  claim result.nodes <= max_nodes
+  claim result.nodes == explore.calls.size and result.nodes <= max_nodes
   claim if result.unsearched is some(floor) {
     result.nodes == max_nodes and may_improve(result.best, floor)
   }
