@@ -3,7 +3,7 @@ part proofs/plan
 
 import ./blend { Blend }
 import ./market { Lot }
-import ./problem { Problem, Row, exact_total, is_blend, total_of_mix }
+import ./problem { Problem, Row, exact_total, is_blend, total_of_mix, trunk_size }
 import ./recipe { Limit, Recipe }
 import ./rules { bill, is_valid }
 import ./search
@@ -44,6 +44,11 @@ pub fn decide(lots: [Lot], recipe: Recipe, old_loads: [Int], max_nodes: Int) -> 
   claim search.explore.calls.size <= max_nodes
   claim if result is :best_so_far(_, _) | :undecided { search.explore.calls.size == max_nodes }
 
+  // Some number of branches is always enough to settle it.
+  claim if max_nodes >= 2 * trunk_size(lots.map(lot => lot.offer.loads)) {
+    result is :cheapest(_) | :impossible
+  }
+
   // A floor is the search's own, and leaves something to save.
   claim if result is :best_so_far(blend, floor) {
     floor < blend.cents and any search.cheapest returned found { found.unsearched == floor }
@@ -57,6 +62,7 @@ pub fn decide(lots: [Lot], recipe: Recipe, old_loads: [Int], max_nodes: Int) -> 
 
 fn as_problem(lots: [Lot], recipe: Recipe) -> Problem {
   claim result.prices == lots.map(lot => lot.offer.price_per_load.units)
+  claim result.offered == lots.map(lot => lot.offer.loads)
   claim every loads: List<Int> { is_blend(result, loads) == is_valid(lots, recipe, loads) }
 
   rows = Limit.all.filter_map(limit => as_row(lots, limit, try recipe.allowed(limit)))

@@ -1,5 +1,6 @@
 // The purchase as a problem in whole numbers: choose how many loads to take from each offer, so
 // that every row holds and the bill is as low as it can be.
+part proofs/problem
 
 // A row holds if the loads, each counted at its `per_load`, add up to at least `least`.
 pub data Row { per_load: List<Int>, least: Int }
@@ -66,7 +67,38 @@ pub spec fn in_branch(branch: Branch, loads: [Int]) -> Bool {
   }
 }
 
+// A branch's size counts each purchase in its ranges once for each number of loads that it allows.
+// Splitting shares that out, which is why a search comes to an end.
+pub spec fn branch_size(problem: Problem, branch: Branch) -> Int {
+  claim result >= 1
+
+  choices(ranges_of(problem.offered, branch.narrowed)) * width(branch.count)
+}
+
+pub spec fn trunk_size(offered: [Int]) -> Int {
+  choices(ranges_of(offered, [])) * max(offered.sum() + 1, 1)
+}
+
+pub spec fn ranges_of(offered: [Int], narrowed: [Narrowed]) -> [Range] {
+  claim result.size == offered.size
+
+  last = narrowed.last() else return offered.map(most => Range { low: 0, high: most })
+  ranges = ranges_of(offered, narrowed[..narrowed.size - 1])
+  if 0 <= last.offer < ranges.size { ranges.with_item_at(last.offer, last.loads) } else { ranges }
+}
+
+// How many ways there are to take a number from each range.
+pub spec fn choices(ranges: [Range]) -> Int {
+  claim result >= 1
+
+  last = ranges.last() else return 1
+  choices(ranges[..ranges.size - 1]) * width(last)
+}
+
+pub spec fn width(range: Range) -> Int { max(range.high - range.low + 1, 1) }
+
 pub fn Problem.trunk(self) -> Branch {
+  claim branch_size(self, result) == trunk_size(@offered)
   claim every loads: List<Int> {
     if is_blend(self, loads) {
       in_branch(result, loads) and exact_total(@prices, loads) >= 0
@@ -77,12 +109,17 @@ pub fn Problem.trunk(self) -> Branch {
 }
 
 pub fn Problem.region(self, branch: Branch) -> Region {
+  claim is_region_of(self, branch, result)
   claim every loads: List<Int> {
     if is_blend(self, loads) and in_branch(branch, loads) { in_region(result, loads) }
   }
 
   var ranges = @offered.map(offered => Range { low: 0, high: offered })
-  for narrowed in branch.narrowed { ranges[narrowed.offer] = narrowed.loads }
+  for at, narrowed in branch.narrowed {
+    invariant ranges == ranges_of(@offered, branch.narrowed[..at])
+
+    ranges[narrowed.offer] = narrowed.loads
+  }
 
   Region { loads: ranges, count: branch.count }
 }
@@ -91,8 +128,34 @@ pub fn Problem.region(self, branch: Branch) -> Region {
 // more.
 pub type Split = offer(Int, Int) | count(Int)
 
+// Whether a split leaves something on both sides.
+pub spec fn divides(split: Split, region: Region) -> Bool {
+  match split {
+    :offer(offer, at) =>
+      0 <= offer < region.loads.size and region.loads[offer].low <= at < region.loads[offer].high
+    :count(at) => region.count.low <= at < region.count.high
+  }
+}
+
 // `region` is this branch's own.
 pub fn Branch.split(self, region: Region, split: Split) -> (Branch, Branch) {
+  claim every problem: Problem {
+    if is_region_of(problem, self, region) and divides(split, region) {
+      branch_size(problem, result.0) + branch_size(problem, result.1) == branch_size(problem, self)
+    }
+  } by {
+    if is_region_of(problem, self, region)
+        and divides(split, region)
+        and split is :offer(offer, _) {
+      choices_add_up(
+        region.loads,
+        ranges_of(problem.offered, result.0.narrowed),
+        ranges_of(problem.offered, result.1.narrowed),
+        offer,
+      )
+    }
+  }
+
   claim every loads: List<Int> {
     if in_branch(self, loads) and in_region(region, loads) {
       in_branch(result.0, loads) or in_branch(result.1, loads)
@@ -116,6 +179,15 @@ fn Range.split(self, at: Int) -> (Range, Range) {
 }
 
 fn Branch.with_loads(self, offer: Int, loads: Range) -> Branch {
+  claim every offered: List<Int> {
+    every at in 0..offered.size {
+      ranges_of(offered, result.narrowed)[at]
+        == if at == offer { loads } else { ranges_of(offered, @narrowed)[at] }
+    }
+  } by {
+    if at != offer { narrowing_replaces_a_range(offered, @narrowed, offer, at) }
+  }
+
   var narrowed = @narrowed.filter(other => other.offer != offer)
   narrowed.push(Narrowed { offer, loads })
   Branch { narrowed, count: @count }

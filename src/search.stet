@@ -5,7 +5,8 @@
 // purchases to try, and where to split.
 import ./bound
 import ./problem {
-  Branch, Problem, Range, Region, Split, exact_total, in_branch, in_region, is_blend, total,
+  Branch, Problem, Range, Region, Split, branch_size, divides, exact_total, in_branch, in_region,
+  is_blend, total, trunk_size,
 }
 import ./simplex { Basis, Simplex }
 
@@ -39,8 +40,26 @@ spec fn in_node(problem: Problem, node: Node, loads: [Int]) -> Bool {
   in_branch(node.branch, loads) and node.floor <= exact_total(problem.prices, loads)
 }
 
+spec fn in_any_node(problem: Problem, nodes: [Node], loads: [Int]) -> Bool {
+  opaque
+  any node in nodes { in_node(problem, node, loads) }
+}
+
 spec fn is_no_worse(best: Found?, earlier: Found?) -> Bool {
   earlier is not some(was) or (best is some(found) and found.bill <= was.bill)
+}
+
+// The most branches that it can take to search a node, if it's split down to single purchases.
+spec fn most_work(problem: Problem, node: Node) -> Int {
+  claim result >= 1
+
+  2 * branch_size(problem, node.branch) - 1
+}
+
+spec fn work_left(problem: Problem, nodes: [Node]) -> Int {
+  claim result >= 0
+
+  nodes.sum(node => most_work(problem, node))
 }
 
 // Searches at most `max_nodes` branches for something cheaper than `start`, which needn't be valid.
@@ -63,6 +82,9 @@ pub fn cheapest(problem: Problem, start: [Int], max_nodes: Int) -> Outcome {
     result.nodes == max_nodes and may_improve(result.best, floor)
   }
 
+  // It never goes round in circles, so with enough branches it finishes.
+  claim if max_nodes >= 2 * trunk_size(problem.offered) { result.unsearched is none }
+
   simplex = Simplex(problem)
   var best: Found? = none, nodes = 0, open = Heap<Node>()
   consider(problem, edit best, start)
@@ -72,10 +94,11 @@ pub fn cheapest(problem: Problem, start: [Int], max_nodes: Int) -> Outcome {
     // Any blend that's cheaper than the best so far is in a branch that's still open.
     invariant every loads: List<Int> {
       if is_blend(problem, loads) {
-        is_matched(problem, best, loads)
-          or any node in open.items() { in_node(problem, node, loads) }
+        is_matched(problem, best, loads) or in_any_node(problem, open.items(), loads)
       }
     }
+
+    invariant nodes + work_left(problem, open.items()) < 2 * trunk_size(problem.offered)
 
     node = take_first(edit open) else break
     if not may_improve(best, node.floor) { break }
@@ -92,8 +115,16 @@ pub fn cheapest(problem: Problem, start: [Int], max_nodes: Int) -> Outcome {
 
 fn add(edit open: Heap<Node>, take node: Node) {
   claim if is_heap(old open.items(), goes_first) { is_heap(open.items(), goes_first) }
-  claim open.items().has(old node)
-  claim every other in old open.items() { open.items().has(other) }
+  claim every problem: Problem, loads: List<Int> {
+    if in_node(problem, old node, loads) or in_any_node(problem, old open.items(), loads) {
+      in_any_node(problem, open.items(), loads)
+    }
+  }
+
+  claim every problem: Problem {
+    work_left(problem, open.items())
+      == work_left(problem, old open.items()) + most_work(problem, old node)
+  }
 
   open.push(node, goes_first)
 }
@@ -101,10 +132,19 @@ fn add(edit open: Heap<Node>, take node: Node) {
 fn take_first(edit open: Heap<Node>) -> Node? {
   proved require is_heap(open.items(), goes_first)
   claim is_heap(open.items(), goes_first)
-  claim every other in old open.items() {
-    result is some(first)
-      and first.floor <= other.floor
-      and (other == first or open.items().has(other))
+  claim every problem: Problem, loads: List<Int> {
+    if in_any_node(problem, old open.items(), loads) {
+      result is some(first)
+        and first.floor <= exact_total(problem.prices, loads)
+        and (in_node(problem, first, loads) or in_any_node(problem, open.items(), loads))
+    }
+  }
+
+  claim every problem: Problem {
+    if result is some(first) {
+      work_left(problem, open.items()) + most_work(problem, first)
+        == work_left(problem, old open.items())
+    }
   }
 
   open.pop(goes_first)
@@ -132,6 +172,10 @@ fn explore(problem: Problem, simplex: Simplex, node: Node, edit best: Found?) ->
         or (result is some((below, above))
           and (in_node(problem, below, loads) or in_node(problem, above, loads)))
     }
+  }
+
+  claim if result is some((below, above)) {
+    most_work(problem, below) + most_work(problem, above) < most_work(problem, node)
   }
 
   region = problem.region(node.branch)
@@ -166,6 +210,7 @@ fn nearest_whole(loads: [F64]) -> List<Int> {
 
 // Returns none if the region has just one purchase.
 fn choose_split(region: Region, fractional: List<F64>?) -> Split? {
+  claim if result is some(split) { divides(split, region) }
   claim if result is none {
     every range in region.loads { range.low >= range.high }
   }
@@ -187,7 +232,7 @@ fn choose_split(region: Region, fractional: List<F64>?) -> Split? {
 
   // Rounding error has hidden the way, so halve any range.
   offer = try region.loads.find_where(range => range.low < range.high)
-  :offer(offer, (region.loads[offer].low + region.loads[offer].high) / 2)
+  :offer(offer, (region.loads[offer].low + region.loads[offer].high).floor_div(2))
 }
 
 // Returns the whole number below a fractional one, if splitting there leaves two smaller ranges.
