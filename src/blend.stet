@@ -3,6 +3,7 @@ import ./market { Lot }
 import ./problem { exact_total }
 import ./recipe { Limit, Recipe }
 import ./rules
+import ./standing { Standing, goes_before, is_ranking, standing, valid_meets_every_limit }
 
 pub type Blend {
   pub readonly loads: List<Int>,  // from each lot
@@ -41,7 +42,7 @@ pub fn Blend.of(lots: [Lot], loads: [Int]) -> Blend {
   }
 }
 
-spec fn weighs(blend: Blend, lots: [Lot]) -> Bool {
+pub spec fn weighs(blend: Blend, lots: [Lot]) -> Bool {
   blend.kilograms == exact_total(rules.delivered_weights(lots), blend.loads)
     and blend.dry == exact_total(rules.dry_weights(lots), blend.loads)
     and blend.strong_fiber == exact_total(rules.strong_fiber_weights(lots), blend.loads)
@@ -53,6 +54,10 @@ spec fn weighs(blend: Blend, lots: [Lot]) -> Bool {
 // kilograms or in hundredths of a percent.
 pub data Reading { limit: Limit, allowed: Int, amount: i128, base: i128 }
 
+pub spec fn Reading.exact(self) -> Standing {
+  Standing { limit: @limit, allowed: @allowed, amount: @amount, base: @base }
+}
+
 // Returns none if the recipe doesn't set this limit.
 fn Blend.reading(self, recipe: Recipe, limit: Limit) -> Reading? {
   (amount, base) = match limit {
@@ -63,6 +68,29 @@ fn Blend.reading(self, recipe: Recipe, limit: Limit) -> Reading? {
   }
 
   Reading { limit, allowed: try recipe.allowed(limit), amount, base }
+}
+
+fn Blend.readings(self, recipe: Recipe) -> List<Reading> {
+  claim in_option_order(result)
+  claim every limit: Limit {
+    recipe.allowed(limit) is none or any reading in result { reading.limit == limit }
+  }
+
+  claim every lots: List<Lot> {
+    if weighs(self, lots) {
+      every reading in result {
+        standing(lots, recipe, @loads, reading.limit) == reading.exact()
+      }
+    }
+  }
+
+  Limit.all.filter_map(limit => @reading(recipe, limit))
+}
+
+spec fn in_option_order(readings: [Reading]) -> Bool {
+  every later in 0..readings.size {
+    every earlier in 0..later { Int(readings[earlier].limit) < Int(readings[later].limit) }
+  }
 }
 
 // How far inside its limit the blend is, over `base`. It's negative if the blend misses the limit.
@@ -83,18 +111,33 @@ pub proof fn misses_are_exact(lots: [Lot], recipe: Recipe, loads: [Int]) {
 }
 
 // The room as a share of the limit itself, in millionths, so that limits in different units can be
-// ranked. No blend can miss a minimum of 0, and a maximum of 0 is only met with no room.
-fn Reading.relative_room(self) -> i128 {
-  if @allowed == 0 {
-    return if @limit.is_minimum { i128.max_value() } else { 0 }
+// ranked. No blend can miss a minimum of 0, so that's last, and a maximum of 0 is only met with no
+// room.
+fn Reading.rank(self) -> (Bool, i128) {
+  if @allowed == 0 { return (@limit.is_minimum, 0) }
+  (false, @room() * 1_000_000 / (@allowed * @base))
+}
+
+fn by_rank(readings: [Reading]) -> List<Reading> {
+  claim is_permutation(result, readings)
+  claim if in_option_order(readings) and every reading in readings { reading.exact().is_met() } {
+    every later in 0..result.size {
+      every earlier in 0..later { goes_before(result[earlier].exact(), result[later].exact()) }
+    }
   }
 
-  @room() * 1_000_000 / (@allowed * @base)
+  readings.sorted_by(reading => reading.rank())
 }
 
 // Returns a reading for each limit of a recipe that this blend meets.
 pub fn Blend.tightest_first(self, recipe: Recipe) -> List<Reading> {
-  Limit.all
-    .filter_map(limit => @reading(recipe, limit))
-    .sorted_by(reading => reading.relative_room())
+  claim every lots: List<Lot> {
+    if weighs(self, lots) and rules.is_valid(lots, recipe, @loads) {
+      is_ranking(lots, recipe, @loads, result.map(reading => reading.exact()))
+    }
+  } by {
+    if rules.is_valid(lots, recipe, @loads) { valid_meets_every_limit(lots, recipe, @loads) }
+  }
+
+  by_rank(@readings(recipe))
 }

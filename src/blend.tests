@@ -44,3 +44,12 @@ test "a maximum of 0 is tight, and a minimum of 0 never is" {
   expect blend.tightest_first(recipe).map(reading => reading.limit)
     == [:max_contamination, :min_dry, :min_strong_fiber]
 }
+
+test "limits that tie to a millionth are in the order of the options" {
+  // The minimum has 1 kg of room in 10,000 t, and the maximum has none.
+  blend = Blend.of(market.convert([sample(10, 900, tonnes: 1000)]), [10])
+  expect blend.tightest_first(Recipe { min_dry: 9_999.999, max_dry: 10_000 }).map(one => one.limit)
+    == [:min_dry, :max_dry]
+  expect blend.tightest_first(Recipe { min_dry: 9_999.990, max_dry: 10_000 }).map(one => one.limit)
+    == [:max_dry, :min_dry]
+}
