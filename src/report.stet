@@ -4,6 +4,7 @@ import ./blend { Blend, Reading }
 import ./market { Lot }
 import ./plan { Verdict }
 import ./recipe { Limit, Recipe }
+import ./wording
 
 pub fn render(lots: [Lot], recipe: Recipe, old_blend: Blend, verdict: Verdict) -> Text {
   var sections: List<Text> = ["{headline(verdict)}\n"]
@@ -92,12 +93,25 @@ fn limits(recipe: Recipe, blend: Blend) -> Text {
 // Each figure has three places, which is at least as many as its limit has. So rounding never
 // takes it past the limit.
 fn limit_row(reading: Reading) -> List<Text> {
+  claim if reading.exact().is_met() { result == wording.limit_row(reading.exact()) }
+
   (unit, thousandths) = unit_of(reading.limit)
   allowed = i128(reading.allowed) * thousandths
   actual = rounded(reading.amount * thousandths, reading.base)
   side = if reading.limit.is_minimum { "at least" } else { "at most" }
-  figures = [allowed, actual, (actual - allowed).abs()].map(figure => "{decimal(figure, 3)} {unit}")
-  ["{reading.limit.subject}, {side}"] + figures
+  room = (actual - allowed).abs()
+  prove if reading.exact().is_met() {
+    wording.figures(reading.exact()) == wording.Figures { recipe: allowed, blend: actual, room }
+  } by {
+    wording.rounding_is_harmless(reading.exact())
+  }
+
+  [
+    "{reading.limit.subject}, {side}",
+    "{decimal(allowed, 3)} {unit}",
+    "{decimal(actual, 3)} {unit}",
+    "{decimal(room, 3)} {unit}",
+  ]
 }
 
 // The unit that a limit is shown in, and how many thousandths of it are in one of a Reading's.
@@ -106,7 +120,11 @@ table unit_of(limit: Limit) -> (Str, Int) {
   :min_strong_fiber or :max_contamination or :max_moisture => ("%", 10)
 }
 
-fn rounded(amount: i128, base: i128) -> i128 { (2 * amount + base) / (2 * base) }
+fn rounded(amount: i128, base: i128) -> i128 {
+  claim if amount >= 0 and base > 0 { result == wording.nearest(amount, base) }
+
+  (2 * amount + base) / (2 * base)
+}
 
 fn dry_tonnes(units: i128) -> Text { decimal(rounded(units, 10_000), 3) }
 
@@ -115,8 +133,10 @@ fn money(cents: i128) -> Text { decimal(cents, 2) }
 // A Decimal would do this, but a total may not fit in its 64 bits.
 fn decimal(units: i128, places: Size) -> Text {
   require units >= 0
+  claim if places == 2 { result == wording.money(units) }
+  claim if places == 3 { result == wording.three_places(units) }
 
-  digits = "{units}".pad_start(places + 1, '0')
-  point = digits.size - places
-  "{digits[..point].with_commas()}.{digits[point..]}"
+  one = 10.pow(places)
+  whole = "{units / one}"
+  "{whole.with_commas()}.{Int(units % one).zero_pad(places)}"
 }

@@ -58,3 +58,10 @@ test "a search that's cut short says how much more could be saved" {
   expect headline(:best_so_far(Blend.of(lots(), [2, 0, 1]), 390_000))
     .contains("at most 100.50 more")
 }
+
+test "a figure just inside its limit is rounded onto it, and never past it" {
+  expect limit_row(Reading { limit: :max_contamination, allowed: 250, amount: 24_996, base: 100 })
+    == ["contamination, at most", "2.500 %", "2.500 %", "0.000 %"]
+  expect limit_row(Reading { limit: :min_dry, allowed: 1_000, amount: 10_004_999, base: 10_000 })
+    == ["dry weight, at least", "1.000 t", "1.000 t", "0.000 t"]
+}

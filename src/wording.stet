@@ -1,0 +1,62 @@
+// What the report has to say, for the claims to use. Every figure is worked out from the offers'
+// own, and none of the program's code is called.
+import ./standing { Standing }
+
+pub type Row = List<List<u8>>
+
+pub spec fn money(cents: Int) -> List<u8> {
+  decimal_with_commas(cents / 100) + "." + zero_padded(cents % 100, 2)
+}
+
+pub spec fn three_places(thousandths: Int) -> List<u8> {
+  decimal_with_commas(thousandths / 1_000) + "." + zero_padded(thousandths % 1_000, 3)
+}
+
+// The whole number that's nearest to `amount / base`. A half goes up.
+pub spec fn nearest(amount: Int, base: Int) -> Int {
+  claim if amount >= 0 and base > 0 { -base < 2 * (result * base - amount) <= base }
+
+  if base <= 0 { return 0 }
+  amount / base + if 2 * (amount % base) >= base { 1 } else { 0 }
+}
+
+// A limit's figures as they're shown, in thousandths of a tonne or of a percent.
+pub spec data Figures { recipe: Int, blend: Int, room: Int }
+
+// A Standing counts kilograms or hundredths of a percent.
+spec fn thousandths_in_unit(one: Standing) -> Int {
+  if one.limit is :min_dry | :max_dry { 1 } else { 10 }
+}
+
+pub spec fn figures(one: Standing) -> Figures {
+  recipe = one.allowed * thousandths_in_unit(one)
+  blend = nearest(one.amount * thousandths_in_unit(one), one.base)
+  Figures { recipe, blend, room: if one.is_minimum() { blend - recipe } else { recipe - blend } }
+}
+
+// Rounding never shows a blend as past its limit, or moves its room by over half of the last place.
+pub proof fn rounding_is_harmless(one: Standing) {
+  require one.is_met()
+  claim figures(one).room >= 0
+  claim -one.base
+    <= 2 * (figures(one).room * one.base - one.room() * thousandths_in_unit(one))
+    <= one.base
+}
+
+pub spec fn limit_row(one: Standing) -> Row {
+  (name, unit) = match one.limit {
+    :min_dry => ("dry weight, at least", " t")
+    :max_dry => ("dry weight, at most", " t")
+    :min_strong_fiber => ("strong fiber, at least", " %")
+    :max_contamination => ("contamination, at most", " %")
+    :max_moisture => ("moisture, at most", " %")
+  }
+
+  shown = figures(one)
+  [
+    name,
+    three_places(shown.recipe) + unit,
+    three_places(shown.blend) + unit,
+    three_places(shown.room) + unit,
+  ]
+}
