@@ -23,8 +23,7 @@ fn total(lots: [Lot], loads: [Int], per_load: fn(Lot) -> Int) -> i128 {
 
 pub fn Blend.of(lots: [Lot], loads: [Int]) -> Blend {
   require loads.size == lots.size
-  claim result.loads == loads and result.cents == rules.bill(lots, loads)
-  claim weighs(result, lots)
+  claim result.loads == loads and adds_up(result, lots)
 
   prove lots.map(lot => lot.dry.units) == rules.dry_weights(lots)
   prove lots.map(lot => lot.dry.units * lot.offer.strong_fiber.units)
@@ -42,8 +41,10 @@ pub fn Blend.of(lots: [Lot], loads: [Int]) -> Blend {
   }
 }
 
-pub spec fn weighs(blend: Blend, lots: [Lot]) -> Bool {
-  blend.kilograms == exact_total(rules.delivered_weights(lots), blend.loads)
+// Whether a blend's bill and weights are the totals of its loads from these lots.
+pub spec fn adds_up(blend: Blend, lots: [Lot]) -> Bool {
+  blend.cents == rules.bill(lots, blend.loads)
+    and blend.kilograms == exact_total(rules.delivered_weights(lots), blend.loads)
     and blend.dry == exact_total(rules.dry_weights(lots), blend.loads)
     and blend.strong_fiber == exact_total(rules.strong_fiber_weights(lots), blend.loads)
     and blend.contamination == exact_total(rules.contamination_weights(lots), blend.loads)
@@ -77,7 +78,7 @@ fn Blend.readings(self, recipe: Recipe) -> List<Reading> {
   }
 
   claim every lots: List<Lot> {
-    if weighs(self, lots) {
+    if adds_up(self, lots) {
       every reading in result {
         standing(lots, recipe, @loads, reading.limit) == reading.exact()
       }
@@ -132,7 +133,7 @@ fn by_rank(readings: [Reading]) -> List<Reading> {
 // Returns a reading for each limit of a recipe that this blend meets.
 pub fn Blend.tightest_first(self, recipe: Recipe) -> List<Reading> {
   claim every lots: List<Lot> {
-    if weighs(self, lots) and rules.is_valid(lots, recipe, @loads) {
+    if adds_up(self, lots) and rules.is_valid(lots, recipe, @loads) {
       is_ranking(lots, recipe, @loads, result.map(reading => reading.exact()))
     }
   } by {

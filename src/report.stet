@@ -1,10 +1,12 @@
 // Words a verdict for the buyer. Weights and shares are only rounded here, to be shown.
 import unicode
-import ./blend { Blend, Reading }
+import ./blend { Blend, Reading, adds_up }
 import ./market { Lot }
 import ./plan { Verdict }
 import ./recipe { Limit, Recipe }
-import ./wording
+import ./rules
+import ./standing { is_ranking, valid_meets_every_limit }
+import ./wording { is_table }
 
 pub fn render(lots: [Lot], recipe: Recipe, old_blend: Blend, verdict: Verdict) -> Text {
   var sections: List<Text> = ["{headline(verdict)}\n"]
@@ -35,22 +37,24 @@ fn headline(verdict: Verdict) -> Text {
   }
 }
 
+fn lay_out(rows: [List<Text>], alignments: [unicode.Align]) -> Text {
+  claim is_table(result, rows)
+
+  unicode.format_table(rows, alignments)
+}
+
 fn purchases(lots: [Lot], blend: Blend) -> Text {
+  claim if adds_up(blend, lots) and rules.is_on_offer(lots, blend.loads) {
+    is_table(result, wording.purchase_rows(lots, blend.loads))
+  }
+
   var rows: List<List<Text>> = [["Seller", "Grade", "Loads", "Offered", "Dry tonnes", "Cost"]]
   for at, lot in lots {
-    loads = blend.loads[at]
-    if loads == 0 { continue }
-    offer = lot.offer
-    dry = dry_tonnes(i128(loads) * lot.dry.units)
-    cost = money(i128(loads) * offer.price_per_load.units)
-    rows.push([
-      offer.seller,
-      offer.grade,
-      loads.with_commas(),
-      offer.loads.with_commas(),
-      dry,
-      cost,
-    ])
+    invariant if rules.is_on_offer(lots, blend.loads) {
+      rows == wording.first_purchase_rows(at, lots, blend.loads)
+    }
+
+    if blend.loads[at] != 0 { rows.push(purchase_row(lot, blend.loads[at])) }
   }
 
   rows.push([
@@ -61,7 +65,16 @@ fn purchases(lots: [Lot], blend: Blend) -> Text {
     dry_tonnes(blend.dry),
     money(blend.cents),
   ])
-  unicode.format_table(rows, [:left, :left, :right, :right, :right, :right])
+  lay_out(rows, [:left, :left, :right, :right, :right, :right])
+}
+
+fn purchase_row(lot: Lot, loads: Int) -> List<Text> {
+  claim if loads >= 0 { result == wording.purchase_row(lot.offer, loads) }
+
+  offer = lot.offer
+  dry = dry_tonnes(i128(loads) * lot.dry.units)
+  cost = money(i128(loads) * offer.price_per_load.units)
+  [offer.seller, offer.grade, loads.with_commas(), offer.loads.with_commas(), dry, cost]
 }
 
 fn bills(recipe: Recipe, old_blend: Blend, new_blend: Blend?) -> Text {
@@ -81,13 +94,42 @@ fn bills(recipe: Recipe, old_blend: Blend, new_blend: Blend?) -> Text {
     ])
   }
 
-  unicode.format_table(rows, [:left, :right])
+  lay_out(rows, [:left, :right])
 }
 
 fn limits(recipe: Recipe, blend: Blend) -> Text {
-  var rows: List<List<Text>> = [["Tightest limits first", "Recipe", "Blend", "Room"]]
-  for reading in blend.tightest_first(recipe) { rows.push(limit_row(reading)) }
-  unicode.format_table(rows, [:left, :right, :right, :right])
+  claim every lots: List<Lot> {
+    if adds_up(blend, lots) and rules.is_valid(lots, recipe, blend.loads) {
+      wording.shows_limits(result, lots, recipe, blend.loads)
+    }
+  }
+
+  readings = blend.tightest_first(recipe)
+  text = lay_out(limit_rows(readings), [:left, :right, :right, :right])
+  spec ranked = readings.map(reading => reading.exact())
+  prove every lots: List<Lot> {
+    if adds_up(blend, lots) and rules.is_valid(lots, recipe, blend.loads) {
+      wording.shows_limits(text, lots, recipe, blend.loads)
+    }
+  } by {
+    if adds_up(blend, lots) and rules.is_valid(lots, recipe, blend.loads) {
+      valid_meets_every_limit(lots, recipe, blend.loads)
+      prove every one in ranked { one.is_met() }
+      prove is_ranking(lots, recipe, blend.loads, ranked)
+        and is_table(text, wording.limit_rows(ranked))
+    }
+  }
+
+  text
+}
+
+fn limit_rows(readings: [Reading]) -> List<List<Text>> {
+  claim if every reading in readings { reading.exact().is_met() } {
+    result == wording.limit_rows(readings.map(reading => reading.exact()))
+  }
+
+  heading: List<Text> = ["Tightest limits first", "Recipe", "Blend", "Room"]
+  [heading] + readings.map(limit_row)
 }
 
 // Each figure has three places, which is at least as many as its limit has. So rounding never

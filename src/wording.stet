@@ -1,6 +1,12 @@
 // What the report has to say, for the claims to use. Every figure is worked out from the offers'
 // own, and none of the program's code is called.
-import ./standing { Standing }
+import unicode
+import ./market { Lot }
+import ./offer { Offer }
+import ./problem { exact_total }
+import ./recipe { Recipe }
+import ./rules
+import ./standing { Standing, is_ranking }
 
 pub type Row = List<List<u8>>
 
@@ -59,4 +65,63 @@ pub spec fn limit_row(one: Standing) -> Row {
     three_places(shown.blend) + unit,
     three_places(shown.room) + unit,
   ]
+}
+
+pub spec fn limit_rows(ranked: [Standing]) -> List<Row> {
+  heading: Row = ["Tightest limits first", "Recipe", "Blend", "Room"]
+  [heading] + ranked.map(limit_row)
+}
+
+pub spec fn shows_limits(text: [u8], lots: [Lot], recipe: Recipe, loads: [Int]) -> Bool {
+  any ranked: List<Standing> {
+    is_ranking(lots, recipe, loads, ranked) and is_table(text, limit_rows(ranked))
+  }
+}
+
+spec fn dry_tonnes(units: Int) -> List<u8> { three_places(nearest(units, 10_000)) }
+
+pub spec fn purchase_row(offer: Offer, loads: Int) -> Row {
+  [
+    offer.seller,
+    offer.grade,
+    decimal_with_commas(loads),
+    decimal_with_commas(offer.loads),
+    dry_tonnes(loads * rules.dry_weight(offer)),
+    money(loads * offer.price_per_load.units),
+  ]
+}
+
+// The heading, and a row for each of the first `offers` offers that any loads are bought from.
+pub spec fn first_purchase_rows(offers: Int, lots: [Lot], loads: [Int]) -> List<Row> {
+  heading: Row = ["Seller", "Grade", "Loads", "Offered", "Dry tonnes", "Cost"]
+  if offers <= 0 or offers > lots.size or offers > loads.size { return [heading] }
+  earlier = first_purchase_rows(offers - 1, lots, loads)
+  if loads[offers - 1] == 0 {
+    earlier
+  } else {
+    earlier + [purchase_row(lots[offers - 1].offer, loads[offers - 1])]
+  }
+}
+
+pub spec fn purchase_rows(lots: [Lot], loads: [Int]) -> List<Row> {
+  dry = exact_total(rules.dry_weights(lots), loads)
+  total: Row = [
+    "Total",
+    "",
+    decimal_with_commas(loads.sum()),
+    "",
+    dry_tonnes(dry),
+    money(rules.bill(lots, loads)),
+  ]
+  first_purchase_rows(lots.size, lots, loads) + [total]
+}
+
+// Whether the text is these rows, as the library lines them up.
+pub spec fn is_table(text: [u8], rows: [Row]) -> Bool {
+  opaque
+  any cells: List<List<Text>>, alignments: List<unicode.Align> {
+    cells == rows
+      and unicode.format_table(cells, alignments) returns _
+      and text == unicode.format_table(cells, alignments)
+  }
 }
