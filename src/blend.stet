@@ -3,7 +3,7 @@ import ./market { Lot }
 import ./problem { exact_total }
 import ./recipe { Limit, Recipe }
 import ./rules
-import ./standing { Standing, goes_before, is_ranking, standing, valid_meets_every_limit }
+import ./standing { Standing, goes_before, is_ranking, missed, standing, valid_meets_every_limit }
 
 pub type Blend {
   pub readonly loads: List<Int>,  // from each lot
@@ -101,14 +101,15 @@ pub fn Reading.room(self) -> i128 {
 }
 
 pub fn Blend.missed_limits(self, recipe: Recipe) -> List<Limit> {
-  Limit.all.filter(limit => @reading(recipe, limit) is some(reading) and reading.room() < 0)
-}
+  // A blend is said to miss the recipe, and each limit, just when it does.
+  claim every lots: List<Lot> {
+    if adds_up(self, lots) {
+      result == missed(lots, recipe, @loads)
+        and result.is_empty() == rules.meets_recipe(lots, recipe, @loads)
+    }
+  }
 
-// A blend is said to miss the recipe just when it does.
-pub proof fn misses_are_exact(lots: [Lot], recipe: Recipe, loads: [Int]) {
-  require loads.size == lots.size
-  claim Blend.of(lots, loads).missed_limits(recipe).is_empty()
-    == rules.meets_recipe(lots, recipe, loads)
+  Limit.all.filter(limit => @reading(recipe, limit) is some(reading) and reading.room() < 0)
 }
 
 // The room as a share of the limit itself, in millionths, so that limits in different units can be

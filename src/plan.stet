@@ -1,7 +1,7 @@
 // Decides what to buy: turns a recipe into the search's rows, and its outcome into a verdict.
 part proofs/plan
 
-import ./blend { Blend }
+import ./blend { Blend, adds_up }
 import ./market { Lot }
 import ./problem { Problem, Row, exact_total, is_blend, total_of_mix, trunk_size }
 import ./recipe { Limit, Recipe }
@@ -18,9 +18,12 @@ pub type Verdict =
 pub fn decide(lots: [Lot], recipe: Recipe, old_loads: [Int], max_nodes: Int) -> Verdict {
   require max_nodes >= 0
 
-  // A blend is whole loads that are on offer, it meets every limit, and its bill is right.
+  // A blend is whole loads that are on offer, it meets every limit, and its bill and weights are
+  // right.
   claim if result is :cheapest(blend) | :best_so_far(blend, _) {
-    is_valid(lots, recipe, blend.loads) and blend.cents == bill(lots, blend.loads)
+    is_valid(lots, recipe, blend.loads)
+      and blend.cents == bill(lots, blend.loads)
+      and adds_up(blend, lots)
   }
 
   // If the old blend is valid, there's always a blend, and it costs no more.

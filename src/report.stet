@@ -9,20 +9,27 @@ import ./standing { is_ranking, valid_meets_every_limit }
 import ./wording { is_table }
 
 pub fn render(lots: [Lot], recipe: Recipe, old_blend: Blend, verdict: Verdict) -> Text {
-  var sections: List<Text> = ["{headline(verdict)}\n"]
-  match verdict {
-    :cheapest(blend) | :best_so_far(blend, _) => {
-      sections.push(purchases(lots, blend))
-      sections.push(bills(recipe, old_blend, blend))
-      sections.push(limits(recipe, blend))
-    }
-    :undecided | :impossible => sections.push(bills(recipe, old_blend, none))
+  proved require adds_up(old_blend, lots)
+  proved require if verdict is :cheapest(blend) | :best_so_far(blend, _) {
+    adds_up(blend, lots) and rules.is_valid(lots, recipe, blend.loads)
   }
 
-  sections.join("\n")
+  claim wording.is_report(result, lots, recipe, old_blend.loads, verdict)
+
+  top = headline(verdict)
+  match verdict {
+    :cheapest(blend) | :best_so_far(blend, _) => "{top}\n\n{purchases(lots, blend)}\n{bills(recipe, old_blend, blend)}\n{limits(recipe, blend)}"
+    :undecided | :impossible => "{top}\n\n{bills(recipe, old_blend, none)}"
+  }
 }
 
 fn headline(verdict: Verdict) -> Text {
+  claim every lots: List<Lot> {
+    if verdict is not :best_so_far(blend, _) or adds_up(blend, lots) {
+      result == wording.headline(lots, verdict)
+    }
+  }
+
   match verdict {
     :cheapest(_) => "This is the cheapest blend that meets the recipe."
     :best_so_far(blend, floor) => """
@@ -78,11 +85,17 @@ fn purchase_row(lot: Lot, loads: Int) -> List<Text> {
 }
 
 fn bills(recipe: Recipe, old_blend: Blend, new_blend: Blend?) -> Text {
+  claim every lots: List<Lot> {
+    if adds_up(old_blend, lots) {
+      is_table(result, wording.bill_rows(lots, recipe, old_blend.loads, new_blend?.cents))
+    }
+  }
+
   var rows = List<List<Text>>()
   if new_blend is some(blend) { rows.push(["New bill", money(blend.cents)]) }
 
   // A blend that misses the recipe is of no use, so there's no saving to be had against it.
-  missed = old_blend.missed_limits(recipe).map(limit => Text(limit.subject)).join(", ")
+  missed = old_blend.missed_limits(recipe)
   if missed.is_empty() {
     rows.push(["Old bill", money(old_blend.cents)])
     if new_blend is some(blend) { rows.push(["Saving", money(old_blend.cents - blend.cents)]) }
@@ -90,11 +103,17 @@ fn bills(recipe: Recipe, old_blend: Blend, new_blend: Blend?) -> Text {
     rows.push([
       "Old bill",
       money(old_blend.cents),
-      "for a blend that misses the recipe on {missed}",
+      "for a blend that misses the recipe on {subjects(missed)}",
     ])
   }
 
   lay_out(rows, [:left, :right])
+}
+
+fn subjects(missed: [Limit]) -> Text {
+  claim result == wording.subjects(missed)
+
+  missed.map(limit => Text(limit.subject)).join(", ")
 }
 
 fn limits(recipe: Recipe, blend: Blend) -> Text {

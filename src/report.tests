@@ -65,3 +65,28 @@ test "a figure just inside its limit is rounded onto it, and never past it" {
   expect limit_row(Reading { limit: :min_dry, allowed: 1_000, amount: 10_004_999, base: 10_000 })
     == ["dry weight, at least", "1.000 t", "1.000 t", "0.000 t"]
 }
+
+test "a report with no blend has just the verdict and the old bill" {
+  old_blend = Blend.of(lots(), [0, 0, 0])
+  expect render(lots(), mill, old_blend, :impossible) == """
+    No blend of whole loads from these offers meets the recipe.
+
+    Old bill  0.00  for a blend that misses the recipe on dry weight
+
+    """
+  expect render(lots(), mill, old_blend, :undecided) == """
+    The search was cut short before it found a blend.
+    There may still be one, so try raising --max-nodes.
+
+    Old bill  0.00  for a blend that misses the recipe on dry weight
+
+    """
+}
+
+test "a seller's name can't add a line to the report, or move the cursor" {
+  forged = market.convert([Offer { ..sample(1, 900), seller: "Ames\nNew bill  1.00\u{1b}[A" }])
+  blend = Blend.of(forged, [1])
+  text = render(forged, Recipe { min_dry: 20 }, blend, :cheapest(blend))
+  expect text.lines().filter(line => line.starts_with("New bill")) == ["New bill  900.00"]
+  expect not text.contains("\u{1b}")
+}

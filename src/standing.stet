@@ -38,6 +38,10 @@ pub spec fn Standing.is_met(self) -> Bool {
   @allowed >= 0 and @amount >= 0 and @base > 0 and @room() >= 0
 }
 
+pub spec fn missed(lots: [Lot], recipe: Recipe, loads: [Int]) -> List<Limit> {
+  Limit.all.filter(limit => standing(lots, recipe, loads, limit) is some(one) and one.room() < 0)
+}
+
 // The room in whole millionths of the limit. It's none for a minimum of 0, which can't be missed.
 pub spec fn Standing.millionths(self) -> Int? {
   if @allowed == 0 and @is_minimum() { return none }

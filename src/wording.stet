@@ -3,10 +3,11 @@
 import unicode
 import ./market { Lot }
 import ./offer { Offer }
+import ./plan { Verdict }
 import ./problem { exact_total }
-import ./recipe { Recipe }
+import ./recipe { Limit, Recipe }
 import ./rules
-import ./standing { Standing, is_ranking }
+import ./standing { Standing, is_ranking, missed }
 
 pub type Row = List<List<u8>>
 
@@ -123,5 +124,66 @@ pub spec fn is_table(text: [u8], rows: [Row]) -> Bool {
     cells == rows
       and unicode.format_table(cells, alignments) returns _
       and text == unicode.format_table(cells, alignments)
+  }
+}
+
+spec fn subject(limit: Limit) -> List<u8> {
+  match limit {
+    :min_dry | :max_dry => "dry weight"
+    :min_strong_fiber => "strong fiber"
+    :max_contamination => "contamination"
+    :max_moisture => "moisture"
+  }
+}
+
+pub spec fn subjects(limits: [Limit]) -> List<u8> { limits.map(subject).join(", ") }
+
+// A saving is shown just when there's a new bill, and the old blend meets the recipe.
+pub spec fn bill_rows(lots: [Lot], recipe: Recipe, old_loads: [Int], new_bill: Int?) -> List<Row> {
+  old_bill = rules.bill(lots, old_loads)
+  old_row: Row = ["Old bill", money(old_bill)]
+  misses: Row = [
+    "for a blend that misses the recipe on " + subjects(missed(lots, recipe, old_loads)),
+  ]
+  is_comparable = rules.meets_recipe(lots, recipe, old_loads)
+  cents = new_bill else return [if is_comparable { old_row } else { old_row + misses }]
+  new_row: Row = ["New bill", money(cents)]
+  saving: Row = ["Saving", money(old_bill - cents)]
+  if is_comparable { [new_row, old_row, saving] } else { [new_row, old_row + misses] }
+}
+
+pub spec fn headline(lots: [Lot], verdict: Verdict) -> List<u8> {
+  match verdict {
+    :cheapest(_) => "This is the cheapest blend that meets the recipe."
+    :best_so_far(blend, floor) => "This blend meets the recipe, but the search was cut short.\n"
+      + "Raising --max-nodes could save at most "
+      + money(rules.bill(lots, blend.loads) - floor)
+      + " more."
+    :undecided => "The search was cut short before it found a blend.\n"
+      + "There may still be one, so try raising --max-nodes."
+    :impossible => "No blend of whole loads from these offers meets the recipe."
+  }
+}
+
+// Whether the text is the whole report on a verdict, and nothing else.
+pub spec fn is_report(
+  text: [u8],
+  lots: [Lot],
+  recipe: Recipe,
+  old_loads: [Int],
+  verdict: Verdict,
+) -> Bool {
+  opaque
+  match verdict {
+    :cheapest(blend) | :best_so_far(blend, _) => any purchases: Text, bills: Text, limits: Text {
+      text == headline(lots, verdict) + "\n\n" + purchases + "\n" + bills + "\n" + limits
+        and is_table(purchases, purchase_rows(lots, blend.loads))
+        and is_table(bills, bill_rows(lots, recipe, old_loads, rules.bill(lots, blend.loads)))
+        and shows_limits(limits, lots, recipe, blend.loads)
+    }
+    :undecided | :impossible => any bills: Text {
+      text == headline(lots, verdict) + "\n\n" + bills
+        and is_table(bills, bill_rows(lots, recipe, old_loads, none))
+    }
   }
 }
