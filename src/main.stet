@@ -11,6 +11,7 @@ import ./offer { Share }
 import ./plan { Verdict }
 import ./recipe { OrderWeight, Recipe }
 import ./report
+import ./wording
 
 // Chooses the cheapest whole truckloads of wastepaper that meet a fiber recipe.
 data Options {
@@ -54,7 +55,44 @@ table exit_code(verdict: Verdict) -> u8 {
   :undecided                         => 3
 }
 
+spec fn asks_for(options: Options, recipe: Recipe) -> Bool {
+  recipe.min_dry == options.dry_tonnes
+    and recipe.max_dry == options.max_dry_tonnes
+    and recipe.min_strong_fiber == options.min_strong_fiber
+    and recipe.max_contamination == options.max_contamination
+    and recipe.max_moisture == options.max_moisture
+}
+
 fn run(options: Options) -> Verdict {
+  // Both buyers get all of the file's offers, and the recipe that the options give.
+  claim before io.read_text(path) { path == options.offers.path() }
+  claim before offer.read_all(text) { last io.read_text returned contents and contents == text }
+  claim before market.old_purchase(offers, recipe) {
+    asks_for(options, recipe) and last offer.read_all returned listed and listed == offers
+  }
+
+  claim before plan.decide(lots, recipe, old_loads, max_nodes) {
+    asks_for(options, recipe)
+      and max_nodes == options.max_nodes
+      and (last offer.read_all returned listed and listed == lots.map(lot => lot.offer))
+      and (last market.old_purchase returned bought and bought == old_loads)
+  }
+
+  // What's printed is the report on the verdict that's returned, and nothing else.
+  claim if succeeds {
+    any plan.decide(lots, recipe, old_loads, _) returned verdict {
+      verdict == result
+        and io.printed() is some(text)
+        and wording.is_report(text, lots, recipe, old_loads, verdict)
+    }
+  }
+
+  // It only fails for a cause, and then prints nothing unless it was the printing that failed.
+  claim (fails :bad_input(_)) == (io.read_text failed _ or offer.read_all failed _)
+  claim (fails :python(_)) == (market.convert failed _ or market.old_purchase failed _)
+  claim (fails :output_lost(_)) == (io.write_stdout failed _)
+  claim if fails :bad_input(_) | :python(_) { io.printed() == [] }
+
   text = io.read_text(options.offers.path()) catch e { fail Failure.bad_input("{e}") }
   offers = offer.read_all(text) catch e { fail Failure.bad_input("{options.offers}: {e}") }
   recipe = options.recipe()
@@ -83,6 +121,26 @@ fn report_error(code: u8, message: Str) -> u8 {
 }
 
 fn main() -> u8 {
+  claim never uses Stdout except [run, cli.read, cli.report]
+  claim before run(options) {
+    not run called and last cli.read<Options> returned given and given == options
+  }
+
+  claim run called or cli.read<Options> failed _
+
+  // The exit code is the one that the README gives.
+  claim every run returned verdict {
+    result == match verdict {
+      :cheapest(_) | :best_so_far(_, _) => 0
+      :impossible => 1
+      :undecided => 3
+    }
+  }
+
+  claim every run failed failure {
+    result == if failure is :bad_input(_) { 2 } else { 4 }
+  }
+
   options = cli.read<Options>("wastepaper") catch e { return cli.report(e) }
   verdict = run(options) catch failure {
     return match failure {

@@ -63,3 +63,21 @@ test "a failure in Python exits with 4, and buys nothing" {
   expect run_with(mill) == 4 and Stdout.out.is_empty()
   expect Log.lines == ["wastepaper: the old Python module failed: oops"]
 }
+
+fn expect_python_error(message: Str) {
+  expect run_with(mill) == 4 and Stdout.out.is_empty()
+  expect Log.lines.last() == "wastepaper: the old Python module {message}"
+}
+
+test "so does a wrong answer from Python, or none" {
+  OldBuyer.dry_weights.answer_next(:failed(glue.LibraryError { message: "oops" }))
+  expect_python_error("failed: oops")
+  OldBuyer.dry_weights.answer_next(:malformed)
+  expect_python_error("didn't answer")
+  OldBuyer.dry_weights.answer_next(:ok([1, 1, 1, 1, 1, 1, 1]))
+  expect_python_error("gave a wrong dry weight")
+  OldBuyer.buy.answer_next(:malformed)
+  expect_python_error("didn't answer")
+  OldBuyer.buy.answer_next(:ok([13, 0, 0, 0, 0, 0, 0]))
+  expect_python_error("bought loads that aren't on offer")
+}

@@ -34,6 +34,9 @@ pub fn convert(offers: [Offer]) -> List<Lot> {
 
 // Returns how many loads the old buyer takes from each offer. They may miss the recipe.
 pub fn old_purchase(offers: [Offer], recipe: Recipe) -> List<Int> {
+  claim before OldBuyer.buy(shown, wanted) { shown == offers and wanted == recipe }
+  claim if succeeds { last OldBuyer.buy returned :ok(loads) and loads == result }
+
   loads = match OldBuyer.buy(offers, recipe) {
     :ok(loads) => loads
     :failed(error) => fail PythonError.raised(error.message)
