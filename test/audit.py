@@ -1,0 +1,170 @@
+"""Runs the built program, and works its whole report out again in exact fractions.
+
+This is written from README.md and NOTES.md. It covers what the proofs take on trust: the columns of
+the file, the names of the options, the calls into the old module, and how the tables are lined up.
+"""
+
+import csv
+import math
+import os
+import re
+import subprocess
+import sys
+from collections import namedtuple
+from decimal import Decimal
+from fractions import Fraction
+from pathlib import Path
+
+sys.path.insert(0, str(Path(__file__).resolve().parent.parent / "legacy"))
+import wastepaper
+
+# An offer's figures are text, as they are in the file. A recipe maps each option's name to its text.
+Offer = namedtuple("Offer", "loads tonnes_per_load price_per_load moisture strong_fiber contamination")
+
+LIMITS = {
+    "dry-tonnes": ("dry weight", "at least", "t"),
+    "max-dry-tonnes": ("dry weight", "at most", "t"),
+    "min-strong-fiber": ("strong fiber", "at least", "%"),
+    "max-contamination": ("contamination", "at most", "%"),
+    "max-moisture": ("moisture", "at most", "%"),
+}
+CHEAPEST = "This is the cheapest blend that meets the recipe."
+CUT_SHORT = (
+    r"This blend meets the recipe, but the search was cut short\.\n"
+    r"Raising --max-nodes could save at most (\S+) more\."
+)
+NO_BLEND = {
+    1: "No blend of whole loads from these offers meets the recipe.",
+    3: "The search was cut short before it found a blend.\n"
+    "There may still be one, so try raising --max-nodes.",
+}
+
+# `bill` is none if there's no blend, `gap` unless it's the best so far, and `old_bill` if the old
+# blend misses the recipe.
+Result = namedtuple("Result", "exit_code bill gap old_bill")
+
+
+class Blend:
+    def __init__(self, offers, loads):
+        self.bill = self.dry = wet = strong = dirt = Fraction(0)
+        for offer, bought in zip(offers, loads, strict=True):
+            offered, tonnes, price, moisture, its_strong, its_dirt = map(Fraction, offer)
+            assert 0 <= bought <= offered
+            its_dry = bought * tonnes * (1 - moisture / 100)
+            self.bill += bought * price
+            self.dry += its_dry
+            wet += bought * tonnes
+            strong += its_dry * its_strong
+            dirt += its_dry * its_dirt
+
+        # A blend of nothing has no shares.
+        self.figures = {"dry weight": self.dry}
+        if wet:
+            self.figures["strong fiber"] = strong / self.dry
+            self.figures["contamination"] = dirt / self.dry
+            self.figures["moisture"] = 100 * (wet - self.dry) / wet
+
+    def rooms(self, recipe):
+        rooms = {}
+        for option, (subject, side, _) in LIMITS.items():
+            if option in recipe and subject in self.figures:
+                excess = self.figures[subject] - Fraction(recipe[option])
+                rooms[option] = excess if side == "at least" else -excess
+        return rooms
+
+    def misses(self, recipe):
+        return [LIMITS[option][0] for option, room in self.rooms(recipe).items() if room < 0]
+
+
+def number(text):
+    return Fraction(text.replace(",", ""))
+
+
+def shown(figure, places):
+    whole, part = divmod(math.floor(figure * 10**places + Fraction(1, 2)), 10**places)
+    return f"{whole:,}.{part:0{places}}"
+
+
+def cells(table):
+    return [re.split(r"  +", line) for line in table.splitlines()]
+
+
+def old_blend(offers, recipe):
+    quality = {
+        option.replace("-", "_"): Decimal(limit) for option, limit in recipe.items() if "tonnes" not in option
+    }
+    old_offers = [wastepaper.Offer(int(offer.loads), *map(Decimal, offer[1:])) for offer in offers]
+    return Blend(offers, wastepaper.buy(old_offers, wastepaper.Recipe(Decimal(recipe["dry-tonnes"]), **quality)))
+
+
+def purchase_rows(offers, loads, blend):
+    rows = [["Seller", "Grade", "Loads", "Offered", "Dry tonnes", "Cost"]]
+    for index, (offer, bought) in enumerate(zip(offers, loads)):
+        if bought:
+            part = Blend([offer], [bought])
+            counts = [f"{bought:,}", f"{int(offer.loads):,}"]
+            rows.append([f"S{index}", "paper", *counts, shown(part.dry, 3), shown(part.bill, 2)])
+    return rows + [["Total", f"{sum(loads):,}", shown(blend.dry, 3), shown(blend.bill, 2)]]
+
+
+def limit_rows(recipe, blend):
+    rooms = blend.rooms(recipe)
+
+    def tightness(option):
+        if Fraction(recipe[option]) == 0:
+            return math.inf if LIMITS[option][1] == "at least" else 0
+        return math.floor(10**6 * rooms[option] / Fraction(recipe[option]))
+
+    rows = [["Tightest limits first", "Recipe", "Blend", "Room"]]
+    for option in sorted(rooms, key=tightness):
+        subject, side, unit = LIMITS[option]
+        allowed, actual = Fraction(recipe[option]), number(shown(blend.figures[subject], 3))
+        figures = [f"{shown(figure, 3)} {unit}" for figure in (allowed, actual, abs(actual - allowed))]
+        rows.append([f"{subject}, {side}", *figures])
+    return rows
+
+
+def run_program(offers, recipe, max_nodes):
+    # The columns aren't in the README's order, and one of them is to be ignored.
+    with open("offers.csv", "w", newline="") as file:
+        writer = csv.DictWriter(file, sorted(["seller", "grade", "note", *Offer._fields]))
+        writer.writeheader()
+        for index, offer in enumerate(offers):
+            writer.writerow({"seller": f"S{index}", "grade": "paper", "note": "1", **offer._asdict()})
+    options = [word for option, limit in recipe.items() for word in (f"--{option}", limit)]
+    command = [os.environ["PROGRAM"], "offers.csv", "--max-nodes", str(max_nodes), *options]
+    done = subprocess.run(command, capture_output=True, text=True)
+    assert done.stderr == "", done.stderr
+    return done.returncode, done.stdout
+
+
+def audit(offers, recipe, max_nodes):
+    """Returns what the report says, once every cell of it is seen to be right."""
+    exit_code, report = run_program(offers, recipe, max_nodes)
+    headline, *tables = report.split("\n\n")
+    old = old_blend(offers, recipe)
+    old_misses = ", ".join(old.misses(recipe))
+    old_row = ["Old bill", shown(old.bill, 2)]
+    if old_misses:
+        old_row.append(f"for a blend that misses the recipe on {old_misses}")
+
+    if exit_code != 0:
+        assert headline == NO_BLEND[exit_code] and old_misses, report
+        assert list(map(cells, tables)) == [[old_row]], report
+        return Result(exit_code, None, None, None)
+
+    loads = [0] * len(offers)
+    for seller, _, bought, *_ in cells(tables[0])[1:-1]:
+        loads[int(seller[1:])] = int(number(bought))
+    blend = Blend(offers, loads)
+    assert not blend.misses(recipe), report
+
+    bills = [["New bill", shown(blend.bill, 2)], old_row]
+    if not old_misses:
+        assert blend.bill <= old.bill, report
+        bills.append(["Saving", shown(old.bill - blend.bill, 2)])
+    expected = [purchase_rows(offers, loads, blend), bills, limit_rows(recipe, blend)]
+    assert list(map(cells, tables)) == expected, (report, expected)
+
+    gap = None if headline == CHEAPEST else number(re.fullmatch(CUT_SHORT, headline)[1])
+    return Result(exit_code, blend.bill, gap, None if old_misses else old.bill)
