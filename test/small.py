@@ -1,0 +1,81 @@
+#!/usr/bin/env python3
+"""Runs the built program on small markets, and compares its reports with trying every purchase.
+
+For a longer run, pass a number of markets and a seed.
+"""
+
+import itertools
+import random
+import sys
+from collections import Counter
+from fractions import Fraction
+
+sys.dont_write_bytecode = True
+from audit import Blend, Offer, audit, shown
+
+markets, seed = map(int, sys.argv[1:] or [120, 1])
+rng = random.Random(seed)
+
+
+def figure(low, high, places, extremes):
+    if rng.random() < 0.15:
+        return rng.choice(extremes)
+    return f"{rng.uniform(low, high):.{rng.choice([0, places])}f}"
+
+
+def any_offer():
+    strong = figure(25, 92, 2, ["0", "100"])
+    dirt = figure(0, 5, 2, ["0", "0.01", "100"])
+    return Offer(
+        loads=str(rng.randrange(4)),
+        tonnes_per_load=figure(15, 24, 3, ["0.001", "1000"]),
+        price_per_load=figure(900, 3500, 2, ["0", "0.01", "1000000000"]),
+        moisture=figure(6, 16, 2, ["0", "99.99"]),
+        strong_fiber=strong,
+        contamination=dirt if Fraction(strong) + Fraction(dirt) <= 100 else "0",
+    )
+
+
+def any_recipe(offers):
+    """Sets the limits around some purchase's figures, so that they're often only just met or missed."""
+    figures = Blend(offers, [rng.randint(0, int(offer.loads)) for offer in offers]).figures
+
+    def near(subject, slack, places, least, most):
+        limit = figures.get(subject, 0) + rng.choice([0, slack, slack * rng.random()])
+        return shown(min(max(Fraction(limit), Fraction(least)), most), places).replace(",", "")
+
+    least_dry = near("dry weight", -20, 3, "0.001", 10**9)
+    optional = {
+        "max-dry-tonnes": near("dry weight", 20, 3, least_dry, 10**9),
+        "min-strong-fiber": near("strong fiber", -10, 2, 0, 100),
+        "max-contamination": near("contamination", 1, 2, 0, 100),
+        "max-moisture": near("moisture", 3, 2, 0, 100),
+    }
+    return {"dry-tonnes": least_dry, **{name: limit for name, limit in optional.items() if rng.random() < 0.6}}
+
+
+def least_bill(offers, recipe):
+    purchases = itertools.product(*(range(int(offer.loads) + 1) for offer in offers))
+    blends = (Blend(offers, loads) for loads in purchases)
+    return min((blend.bill for blend in blends if not blend.misses(recipe)), default=None)
+
+
+verdicts = Counter()
+for _ in range(markets):
+    offers = [any_offer() for _ in range(rng.randrange(6))]
+    recipe = any_recipe(offers)
+    max_nodes = rng.choice([0, 1, 2, 100_000, 100_000])
+    try:
+        result, least = audit(offers, recipe, max_nodes), least_bill(offers, recipe)
+        is_settled = result.exit_code != 3 and result.gap is None
+        assert is_settled or max_nodes < 100_000
+        if is_settled:
+            assert result.bill == least
+        elif result.bill is not None:
+            assert result.gap > 0 and result.bill - result.gap <= least
+    except Exception:
+        print(offers, recipe, max_nodes, file=sys.stderr)
+        raise
+    verdicts[result.exit_code, is_settled] += 1
+
+assert len(verdicts) == 4 and min(verdicts.values()) >= 5, verdicts
