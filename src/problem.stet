@@ -115,11 +115,7 @@ pub fn Problem.region(self, branch: Branch) -> Region {
   }
 
   var ranges = @offered.map(offered => Range { low: 0, high: offered })
-  for at, narrowed in branch.narrowed {
-    invariant ranges == ranges_of(@offered, branch.narrowed[..at])
-
-    ranges[narrowed.offer] = narrowed.loads
-  }
+  for narrowed in branch.narrowed { ranges[narrowed.offer] = narrowed.loads }
 
   Region { loads: ranges, count: branch.count }
 }

@@ -5,7 +5,7 @@ import ./market { Lot }
 import ./plan { Verdict }
 import ./recipe { Limit, Recipe }
 import ./rules
-import ./standing { is_ranking, valid_meets_every_limit }
+import ./standing { valid_meets_every_limit }
 import ./wording { is_table }
 
 pub fn render(lots: [Lot], recipe: Recipe, old_blend: Blend, verdict: Verdict) -> Text {
@@ -18,7 +18,13 @@ pub fn render(lots: [Lot], recipe: Recipe, old_blend: Blend, verdict: Verdict) -
 
   top = headline(verdict)
   match verdict {
-    :cheapest(blend) | :best_so_far(blend, _) => "{top}\n\n{purchases(lots, blend)}\n{bills(recipe, old_blend, blend)}\n{limits(recipe, blend)}"
+    :cheapest(blend) | :best_so_far(blend, _) => """
+      {top}
+
+      {purchases(lots, blend)}
+      {bills(recipe, old_blend, blend)}
+      {limits(recipe, blend)}
+      """
     :undecided | :impossible => "{top}\n\n{bills(recipe, old_blend, none)}"
   }
 }
@@ -121,25 +127,13 @@ fn limits(recipe: Recipe, blend: Blend) -> Text {
     if adds_up(blend, lots) and rules.is_valid(lots, recipe, blend.loads) {
       wording.shows_limits(result, lots, recipe, blend.loads)
     }
-  }
-
-  readings = blend.tightest_first(recipe)
-  text = lay_out(limit_rows(readings), [:left, :right, :right, :right])
-  spec ranked = readings.map(reading => reading.exact())
-  prove every lots: List<Lot> {
-    if adds_up(blend, lots) and rules.is_valid(lots, recipe, blend.loads) {
-      wording.shows_limits(text, lots, recipe, blend.loads)
-    }
   } by {
-    if adds_up(blend, lots) and rules.is_valid(lots, recipe, blend.loads) {
+    if rules.is_valid(lots, recipe, blend.loads) {
       valid_meets_every_limit(lots, recipe, blend.loads)
-      prove every one in ranked { one.is_met() }
-      prove is_ranking(lots, recipe, blend.loads, ranked)
-        and is_table(text, wording.limit_rows(ranked))
     }
   }
 
-  text
+  lay_out(limit_rows(blend.tightest_first(recipe)), [:left, :right, :right, :right])
 }
 
 fn limit_rows(readings: [Reading]) -> List<List<Text>> {

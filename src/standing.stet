@@ -75,11 +75,8 @@ pub proof fn no_tighter_limit_is_later(a: Standing, b: Standing) {
   claim (a.room() * whole_b - b.room() * whole_a) * 1_000_000 < whole_a * whole_b
 
   millionths = b.room() * 1_000_000 / whole_b
-  prove whole_a > 0 and whole_b > 0
   prove a.room() * 1_000_000 / whole_a <= millionths
-  mul_monotonic(a.room() * 1_000_000 / whole_a, millionths, whole_a)
   mul_monotonic(a.room() * 1_000_000 + 1, (millionths + 1) * whole_a, whole_b)
-  mul_monotonic(millionths * whole_b, b.room() * 1_000_000, whole_a)
 }
 
 // A valid purchase has a figure for each limit, with nothing divided by 0, and it's within the

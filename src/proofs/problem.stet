@@ -27,7 +27,6 @@ proof fn choices_add_up(whole: [Range], below: [Range], above: [Range], offer: I
   last = whole.size - 1
   if offer < last {
     choices_add_up(whole[..last], below[..last], above[..last], offer)
-    prove below[last] == whole[last] and above[last] == whole[last]
   } else {
     prove below[..last] == whole[..last] and above[..last] == whole[..last]
   }
