@@ -12,15 +12,21 @@
 1. We buy whole loads, and never more of them than a seller offers.
 2. A blend that we're told to buy meets every limit of the recipe exactly, with no rounding.
 3. We never pay more than the old buyer would have, if its blend met the recipe.
-4. We're only told that no blend exists when none does. A search that's cut short says so.
+4. We're only told that no blend exists when none does. A search that's cut short says so, and
+   has used every branch that it was allowed.
 5. A blend is only called the cheapest when it is, and no blend costs less than a quoted bound.
 6. A bill is the sum of the loads bought, at their sellers' prices.
+7. The report and the exit code say what was decided, for the file and the options that we gave.
+8. Every limit of the recipe is shown with the blend's own figure, and the tightest is first.
 
 ## Other rules
 - A blend that's exactly on a limit meets it.
 - A limit's tightness is its room as a share of the limit itself. Limits that tie to a millionth are
   in the order of the options. A maximum of 0 counts as tight, and a minimum of 0 comes last.
-- The report rounds weights and shares to three places, so a room of 0.000 may be slightly more.
+- The report rounds weights and shares to three places, with a half going up. So a room of 0.000 may
+  be slightly more, and the rows' dry weights may not quite add up to the total.
+- A control character in a seller's name or a grade is shown as U+FFFD.
+- If an option is given twice, the last one counts.
 - The old buyer knows nothing of `--max-dry-tonnes`, and only patches with loads that meet every
   quality limit by themselves. If its blend misses the recipe, its bill is shown with what it
   misses, and with no saving. The new bill may then be the higher one.

@@ -67,23 +67,56 @@ branches. For each, src/simplex.stet finds the cheapest fractional blend in floa
 src/bound.stet turns that into an exact bound. Only an exact bound can rule a branch out.
 
 ## What's proved
-These hold for any offers and recipe, whatever the floating point gives. They're claims on `decide`
-in src/plan.stet, in the terms of src/rules.stet.
+These hold for any offers and recipe, whatever the floating point gives, in every run that doesn't
+crash or hang.
 
+**The verdict** (`decide` in src/plan.stet, in the terms of src/rules.stet):
 - The chosen blend is whole loads, never more than a seller offers, and its bill is their sum.
 - It meets every limit of the recipe in exact arithmetic.
 - If the old blend meets the recipe, a blend is always chosen, and it costs no more.
 - The verdict is "no blend" only if none exists, so a search that's cut short can't wrongly give it.
 - The verdict is "cheapest" only if it is. Otherwise no blend costs less than the bound that's used
-  for the saving still to be had.
+  for the saving still to be had. How close that bound comes is only tested.
+- The search never explores more than `--max-nodes` branches, and is only cut short once it has
+  explored exactly that many.
+- It doesn't go round in circles. It isn't cut short if `--max-nodes` is at least twice the number of
+  possible purchases, times one more than the number of loads on offer. That's some 100 million for
+  the example, and for a long list it's more than the option can hold. That far fewer usually do is
+  only tested.
 
-It's also proved that the search only gives up once it has used all of its `--max-nodes`, and that
-the old blend is found to miss the recipe just when it does.
+**The report** (`render` in src/report.stet, in the terms of src/wording.stet and src/standing.stet):
+- Its first line is the verdict's. If it says what a longer search could save, that's the bill less
+  the bound.
+- Each offer that's bought from has one row, with its own names, loads, dry weight and cost. There
+  are no others but the heading and the total, which is the blend's.
+- Both bills are right to the cent. A saving is shown just when there's a new blend and the old one
+  meets the recipe, and it's the difference. An old blend that misses is shown with just what it misses.
+- Every limit that the recipe sets is listed once, tightest first, to a millionth of the limit.
+- Dry weights, and the Blend and Room figures, are the exact ones to the nearest thousandth. Rounding
+  never shows a blend as past its limit.
 
-**Checked on every run:** that Python's dry weights are exact, and that its purchase is on offer.
+The proof covers the text of every cell, and the order of the rows and tables. It stops where the
+cells go to a library to be lined up, which is only tested.
 
-**Only tested:** reading the file and the options, passing them to the search, the old buyer's
-choices, ranking the limits, and the printed report and exit code. So are how soon the search
-finishes, and that no sum overflows, which would stop the program and not give a wrong answer.
-Small markets are compared with trying every purchase, and reports on up to 10,000 offers are added
-up again in exact fractions.
+**The command** (`run` and `main` in src/main.stet):
+- The old buyer and the search are both given all of the offers that were read from the named file,
+  and the recipe that the options give. The search gets the old buyer's answer and `--max-nodes`.
+- Once the options are read, exit codes 0, 1 and 3 are the verdict's, as in the table above, and
+  standard output is the report on that verdict and nothing else.
+- Otherwise it exits with 2 because the file was refused, or with 4 because Python or the printing
+  failed. Unless it was the printing, nothing is printed to standard output.
+
+The proof starts from the options and offers as they've been parsed, and ends at the call to Python.
+
+## What's checked on every run
+Python's dry weights have to be exact, and its purchase has to be on offer.
+
+## What's only tested
+- Parsing the file and the options, the exit code for a wrong option, and the wording of errors.
+- The old buyer's choices, and src/old_buyer.py, which passes it the offers and the recipe.
+- How soon the search finishes, and how close its bound is when it's cut short.
+- That nothing crashes, as a sum that overflowed would. That stops the program with no report.
+
+Small markets are compared with trying every purchase, both in src/plan.tests and through the built
+program in test/small.py. That and test/large.py, with up to 10,000 offers, work out every cell of the
+report again in exact fractions.
