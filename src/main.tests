@@ -43,6 +43,15 @@ test "a search that's cut short falls back on a valid old blend" {
   expect Stdout.out.contains("cut short") and Stdout.out.contains("Saving         0.00")
 }
 
+test "a list that's offered on each of five days is still searched to the end" {
+  (heading, some(lines)) = example.cut('\n') else panic("the example has offers")
+  Fs.files["week.csv"] = concat([heading, "\n", lines, lines, lines, lines, lines])
+  quality = "--min-strong-fiber 60 --max-contamination 2.5 --max-moisture 11"
+  expect run_with("week.csv --dry-tonnes 1800 --max-dry-tonnes 1810 {quality}") == 0
+  expect Stdout.out.starts_with("This is the cheapest")
+  expect Stdout.out.contains("New bill  201,200.00")
+}
+
 test "bad input exits with 2, and says what's wrong" {
   (arguments, message) = each(
     ("missing.csv --dry-tonnes 1", "no such file"),
