@@ -100,6 +100,66 @@ test "so does the verdict on offers and recipes of any size" (
   _ = check_against_model(few_loads, recipe, max_nodes)
 }
 
+// Six kinds of load that are each offered on ten lines, at up to `spread` above one price.
+fn market_of_few_kinds(seed: Int, spread: Int) -> (List<Offer>, Recipe) {
+  var rng = random.new(u64(seed)), offers = List<Offer>()
+  for _ in 0..6 {
+    strong = 30 + rng.below(60)
+    price = 25 * strong + rng.below(400)
+    kind = sample(
+      0,
+      0,
+      tonnes: Tonnes.units(16_000 + rng.below(6_000)),
+      moisture: Percent(6 + rng.below(8)),
+      strong: Percent(strong),
+      contamination: Percent(rng.below(5)),
+    )
+    for _ in 0..10 {
+      price_per_load = Money(price + rng.below(spread + 1))
+      offers.push(Offer { ..kind, loads: rng.below(5), price_per_load })
+    }
+  }
+
+  rng.shuffle(edit offers)
+  least = 200 + rng.below(1_000)
+  var recipe = Recipe { min_dry: Tonnes(least), min_strong_fiber: 55, max_contamination: 2.5 }
+  if rng.below(2) == 0 { recipe.max_dry = Tonnes(least + 10) }
+  (offers, recipe)
+}
+
+// Puts the offers that only differ in their number of loads on one line.
+fn pooled(offers: [Offer]) -> List<Offer> {
+  var lines = List<Offer>()
+  for offer in offers {
+    match lines.find_where(line => Offer { ..line, loads: offer.loads } == offer) {
+      some(at) => lines[at].loads += offer.loads
+      none => lines.push(offer)
+    }
+  }
+
+  lines
+}
+
+// Returns none if there's no blend.
+fn settled_bill(offers: [Offer], recipe: Recipe) -> i128? {
+  verdict = decided(offers, recipe)
+  expect verdict is :cheapest(_) | :impossible
+  if verdict is :cheapest(blend) { blend.cents } else { none }
+}
+
+test "a market of few kinds of load is settled, and the same way however it's split into lines" {
+  set_time_limit(120s)
+  var blends = 0
+  for seed in 0..60 {
+    (offers, recipe) = market_of_few_kinds(seed, spread: [0, 2, 100][seed % 3])
+    bill = settled_bill(offers, recipe)
+    expect bill == settled_bill(pooled(offers), recipe)
+    if bill is not none { blends += 1 }
+  }
+
+  expect blends >= 30
+}
+
 test "no numbers that the limits allow cause an overflow" (offers: List<Offer>, recipe: Recipe) {
   match decide(market.convert(offers), recipe, [], 200) {
     :cheapest(blend) | :best_so_far(blend, _) => {

@@ -1,9 +1,18 @@
 import ./problem { Row }
-import ./small_problems { every_purchase, least_bill, small_problem }
+import ./small_problems { every_purchase, least_bill, repetitive_problem, small_problem }
 
 test "a full search agrees with trying every purchase" {
   for seed in 0..1500 {
     given = small_problem(u32(seed))
+    outcome = cheapest(given, [], 10_000)
+    expect outcome.unsearched is none
+    expect outcome.best?.bill == least_bill(given).map(bill => i128(bill))
+  }
+}
+
+test "so does one whose offers have alike loads, at any prices" {
+  for seed in 0..600 {
+    given = repetitive_problem(u32(seed))
     outcome = cheapest(given, [], 10_000)
     expect outcome.unsearched is none
     expect outcome.best?.bill == least_bill(given).map(bill => i128(bill))

@@ -20,6 +20,19 @@ pub fn small_problem(seed: u32) -> Problem {
   }
 }
 
+// Its offers each have one of a small problem's kinds of load, at a price of their own.
+pub fn repetitive_problem(seed: u32) -> Problem {
+  kinds = small_problem(seed)
+  if kinds.prices.is_empty() { return kinds }
+  var rng = random.new(u64(seed) + 1)
+  chosen = List.filled_by(6, _ => rng.below(kinds.prices.size))
+  Problem {
+    prices: chosen.map(kind => kinds.prices[kind] + rng.below(3)),
+    offered: chosen.map(_ => rng.below(3)),
+    rows: kinds.rows.map(row => Row { ..row, per_load: chosen.map(kind => row.per_load[kind]) }),
+  }
+}
+
 pub fn every_purchase(offered: [Int]) -> List<List<Int>> {
   var purchases: List<List<Int>> = [[]]
   for most in offered {
