@@ -64,7 +64,9 @@ lower `--max-nodes` for a much longer list.
 legacy/wastepaper.py is the old module. The command calls it, in a sandbox, for the dry weights and
 for the old blend, which is the one to beat. src/search.stet then splits the possible purchases into
 branches. For each, src/simplex.stet finds the cheapest fractional blend in floating point, and
-src/bound.stet turns that into an exact bound. Only an exact bound can rule a branch out.
+src/bound.stet turns that into an exact bound. Only an exact bound can rule a branch out. Where
+several offers have the same kind of load, src/alike.stet keeps a branch to the blends that take the
+cheapest of them first, and no other blend is cheaper.
 
 ## What's proved
 These hold for any offers and recipe, whatever the floating point gives, in every run that doesn't

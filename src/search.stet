@@ -1,8 +1,9 @@
 // Branch and bound over whole loads.
 //
 // The purchases are split into regions. A region is only dropped once exact arithmetic shows that
-// it has no blend that's cheaper than the best so far. Fractional blends decide the rest: which
-// purchases to try, and where to split.
+// it has no orderly blend (see alike.stet) that's cheaper than the best so far. Fractional blends
+// decide the rest: which purchases to try, and where to split.
+import ./alike { Succession, are_preferences, is_orderly }
 import ./bound
 import ./problem {
   Branch, Problem, Range, Region, Split, branch_size, divides, exact_total, in_branch, in_region,
@@ -74,6 +75,8 @@ pub fn cheapest(problem: Problem, start: [Int], max_nodes: Int) -> Outcome {
       is_matched(problem, result.best, loads)
         or (result.unsearched is some(floor) and floor <= exact_total(problem.prices, loads))
     }
+  } by {
+    if is_blend(problem, loads) { alike.some_orderly_blend_is_no_dearer(problem, loads) }
   }
 
   // It only gives up when it has to.
@@ -86,14 +89,15 @@ pub fn cheapest(problem: Problem, start: [Int], max_nodes: Int) -> Outcome {
   claim if max_nodes >= 2 * trunk_size(problem.offered) { result.unsearched is none }
 
   simplex = Simplex(problem)
+  successions = alike.successions(problem)
   var best: Found? = none, nodes = 0, open = Heap<Node>()
   consider(problem, edit best, start)
   add(edit open, Node { branch: problem.trunk(), floor: 0, basis: simplex.first_basis(), depth: 0 })
 
   loop {
-    // Any blend that's cheaper than the best so far is in a branch that's still open.
+    // Any orderly blend that's cheaper than the best so far is in a branch that's still open.
     invariant every loads: List<Int> {
-      if is_blend(problem, loads) {
+      if is_orderly(problem, loads) {
         is_matched(problem, best, loads) or in_any_node(problem, open.items(), loads)
       }
     }
@@ -104,7 +108,7 @@ pub fn cheapest(problem: Problem, start: [Int], max_nodes: Int) -> Outcome {
     if not may_improve(best, node.floor) { break }
     if nodes >= max_nodes { return Outcome { best, unsearched: node.floor, nodes } }
     nodes += 1
-    if explore(problem, simplex, node, edit best) is some((below, above)) {
+    if explore(problem, simplex, successions, node, edit best) is some((below, above)) {
       add(edit open, below)
       add(edit open, above)
     }
@@ -163,11 +167,18 @@ fn consider(problem: Problem, edit best: Found?, loads: [Int]) {
 }
 
 // Returns the two halves of a node, or none if it has nothing better than `best`.
-fn explore(problem: Problem, simplex: Simplex, node: Node, edit best: Found?) -> (Node, Node)? {
+fn explore(
+  problem: Problem,
+  simplex: Simplex,
+  successions: [Succession],
+  node: Node,
+  edit best: Found?,
+) -> (Node, Node)? {
+  proved require are_preferences(problem, successions)
   claim if is_sound(problem, old best) { is_sound(problem, best) }
   claim is_no_worse(best, old best)
   claim every loads: List<Int> {
-    if is_blend(problem, loads) and in_node(problem, node, loads) {
+    if is_orderly(problem, loads) and in_node(problem, node, loads) {
       is_matched(problem, best, loads)
         or (result is some((below, above))
           and (in_node(problem, below, loads) or in_node(problem, above, loads)))
@@ -178,15 +189,20 @@ fn explore(problem: Problem, simplex: Simplex, node: Node, edit best: Found?) ->
     most_work(problem, below) + most_work(problem, above) < most_work(problem, node)
   }
 
-  region = problem.region(node.branch)
-  solution = simplex.solve(region, node.basis)
+  whole = problem.region(node.branch)
+  region = alike.narrow(problem, successions, whole)
+  var solution = simplex.solve(region, node.basis)
   floor = match bound.of_region(problem, region, solution.weights) {
     :no_blend => return none
     :at_least(bill) => max(bill, node.floor)
     :unknown => node.floor
   }
 
-  if solution.loads is some(loads) { consider(problem, edit best, nearest_whole(loads)) }
+  if edit solution.loads is some(loads) {
+    alike.put_in_order(edit loads, successions, region)
+    consider(problem, edit best, nearest_whole(loads))
+  }
+
   if not may_improve(best, floor) { return none }
 
   split = choose_split(region, solution.loads) else {
@@ -199,7 +215,7 @@ fn explore(problem: Problem, simplex: Simplex, node: Node, edit best: Found?) ->
     return none
   }
 
-  (below, above) = node.branch.split(region, split)
+  (below, above) = node.branch.split(whole, split)
   half = Node { branch: below, floor, basis: solution.basis, depth: node.depth + 1 }
   (half, Node { ..half, branch: above })
 }

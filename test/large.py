@@ -21,6 +21,14 @@ def largest_offer():
     return Offer("1000000", "1000", str(10**9 - rng.randrange(10**8)), *ordinary_offer()[3:])
 
 
+def offers_of_few_kinds(count, kind_count):
+    kinds = [ordinary_offer() for _ in range(kind_count)]
+    return [
+        kind._replace(price_per_load=f"{float(kind.price_per_load) + 10 * rng.randint(-5, 5):.2f}")
+        for kind in rng.choices(kinds, k=count)
+    ]
+
+
 def run(offers, dry_tonnes, max_nodes):
     quality = {"min-strong-fiber": "65", "max-contamination": "2.2", "max-moisture": "11"}
     result = audit(offers, {"dry-tonnes": str(dry_tonnes), **quality}, max_nodes)
@@ -34,3 +42,5 @@ def run(offers, dry_tonnes, max_nodes):
 assert run([ordinary_offer() for _ in range(40)], 500, 100_000).gap is None
 assert run([ordinary_offer() for _ in range(10_000)], 100_000, 1_000).gap is not None
 run([largest_offer() for _ in range(1_000)], 10**9, 1_000)
+run(offers_of_few_kinds(1_000, 30), 20_000, 10_000)
+assert run(offers_of_few_kinds(1_000, 10), 20_000, 100_000).gap is None

@@ -1,0 +1,119 @@
+// Offers whose loads are alike, in that they count the same in every row.
+//
+// Such loads can stand in for each other, so one blend can be bought in a great many ways, and a
+// search would go through them all. It only needs the way that takes the cheapest loads first.
+part proofs/alike
+
+import ./problem {
+  Problem, Range, Region, exact_total, in_range, in_region, is_blend, total_of_first,
+}
+
+// Whether two offers' loads are alike, and the first is cheaper, or as cheap and listed earlier.
+spec fn is_preferred(problem: Problem, first: Int, second: Int) -> Bool {
+  0 <= first < problem.prices.size
+    and 0 <= second < problem.prices.size
+    and (every row in problem.rows { row.per_load[first] == row.per_load[second] })
+    and (problem.prices[first] < problem.prices[second]
+      or (problem.prices[first] == problem.prices[second] and first < second))
+}
+
+// A blend that takes nothing from an offer until those that are preferred to it are sold out.
+pub spec fn is_orderly(problem: Problem, loads: [Int]) -> Bool {
+  is_blend(problem, loads) and every first in 0..loads.size {
+    every second in 0..loads.size {
+      if is_preferred(problem, first, second) and loads[second] > 0 {
+        loads[first] == problem.offered[first]
+      }
+    }
+  }
+}
+
+// An offer, and the next to buy from among those that are like it.
+pub data Succession { first: Int, second: Int }
+
+pub spec fn are_preferences(problem: Problem, successions: [Succession]) -> Bool {
+  every pair in successions { is_preferred(problem, pair.first, pair.second) }
+}
+
+// Lines up each kind of load's offers, from the first to buy to the last.
+pub fn successions(problem: Problem) -> List<Succession> {
+  claim are_preferences(problem, result)
+
+  offers = List.filled_by(problem.prices.size, offer => offer)
+  by_price = offers.sorted_by(offer => (problem.prices[offer], offer))
+  var pairs = List<Succession>(), latest = Map<List<Int>, Int>()
+  for done, second in by_price {
+    invariant are_preferences(problem, pairs)
+    invariant every kind, first in latest {
+      by_price[..done].has(first) and kind == problem.rows.map(row => row.per_load[first])
+    }
+
+    if problem.offered[second] == 0 { continue }
+    kind = problem.rows.map(row => row.per_load[second])
+    if latest.get(kind) is some(first) { pairs.push(Succession { first, second }) }
+    latest[kind] = second
+  }
+
+  pairs
+}
+
+spec fn is_within(inner: [Range], outer: [Range]) -> Bool {
+  inner.size == outer.size and every at in 0..inner.size {
+    outer[at].low <= inner[at].low and inner[at].high <= outer[at].high
+  }
+}
+
+// Whether the ranges are inside the region's, and still hold all of its orderly blends.
+spec fn is_narrowing(problem: Problem, ranges: [Range], region: Region) -> Bool {
+  is_within(ranges, region.loads) and every loads: List<Int> {
+    if is_orderly(problem, loads) and in_region(region, loads) {
+      every at in 0..ranges.size { in_range(ranges[at], loads[at]) }
+    }
+  }
+}
+
+// Narrows a region's ranges to those that its orderly blends can have.
+pub fn narrow(problem: Problem, successions: [Succession], region: Region) -> Region {
+  proved require are_preferences(problem, successions)
+  claim is_within(result.loads, region.loads) and result.count == region.count
+  claim every loads: List<Int> {
+    if is_orderly(problem, loads) and in_region(region, loads) { in_region(result, loads) }
+  }
+
+  var ranges = copy region.loads
+  for pair in successions {
+    invariant is_narrowing(problem, ranges, region)
+
+    // An offer that can't sell out leaves nothing to be bought from the next.
+    if ranges[pair.first].high < problem.offered[pair.first] {
+      ranges[pair.second].high = min(ranges[pair.second].high, 0)
+    }
+  }
+
+  for pair in reverse successions {
+    invariant is_narrowing(problem, ranges, region)
+
+    // Buying from an offer means that the one before it has sold out.
+    if ranges[pair.second].low > 0 {
+      ranges[pair.first].low = max(ranges[pair.first].low, problem.offered[pair.first])
+    }
+  }
+
+  Region { loads: ranges, count: region.count }
+}
+
+// Moves a fractional blend's loads up to the preferred offers. Where prices tie, the simplex method
+// may leave a part load on any of them, and a split there would only move it to another.
+pub fn put_in_order(edit loads: [F64], successions: [Succession], region: Region) {
+  for pair in reverse successions {
+    least = F64(region.loads[pair.second].low)
+    loads[pair.first] += loads[pair.second] - least
+    loads[pair.second] = least
+  }
+
+  for pair in successions {
+    kept = min(loads[pair.first], F64(region.loads[pair.first].high))
+    loads[pair.second] += loads[pair.first] - kept
+    loads[pair.first] = kept
+  }
+}

@@ -1,0 +1,31 @@
+import ./problem { Row }
+
+// Offers 2, 0 and 4 are alike, and are bought in that order. Offer 3 is too, but has no loads.
+const market = Problem {
+  prices: [7, 7, 5, 6, 7],
+  offered: [2, 2, 2, 0, 2],
+  rows: [Row { per_load: [10, 11, 10, 10, 10], least: 30 }],
+}
+
+test "alike offers are lined up by price, and then as they're listed" {
+  expect successions(market)
+    == [Succession { first: 2, second: 0 }, Succession { first: 0, second: 4 }]
+}
+
+// Returns each offer's least and most loads, once one offer's are limited.
+fn narrowed(offer: Int, low: Int, high: Int) -> List<(Int, Int)> {
+  var region = market.region(market.trunk())
+  region.loads[offer] = Range { low, high }
+  narrow(market, successions(market), region).loads.map(range => (range.low, range.high))
+}
+
+test "a limit on one offer reaches all that are ahead of it, or behind it" {
+  expect narrowed(4, 1, 2) == [(2, 2), (0, 2), (2, 2), (0, 0), (1, 2)]
+  expect narrowed(2, 0, 1) == [(0, 0), (0, 2), (0, 1), (0, 0), (0, 0)]
+}
+
+test "a part load ends up behind the offers that have sold out" {
+  var loads = [0.0, 1.5, 0.5, 0.0, 2.0]
+  put_in_order(edit loads, successions(market), market.region(market.trunk()))
+  expect loads == [0.5, 1.5, 2.0, 0.0, 0.0]
+}
