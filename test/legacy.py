@@ -51,5 +51,12 @@ class OldBuyer(unittest.TestCase):
         offers = [offer(9, 1000, strong=40), offer(1, 2000, strong=80)]
         self.assertEqual(buy(offers, Recipe(Decimal(80), min_strong_fiber=60)), [3, 1])
 
+    def test_a_load_is_kept_if_nothing_can_replace_it(self):
+        recipe = Recipe(Decimal(80), min_strong_fiber=60)
+        weak = offer(9, 1000, strong=40)
+        self.assertEqual(buy([weak, offer(0, 2000, strong=80)], recipe), [4, 0])
+        self.assertEqual(buy([weak, offer(1, 900, strong=80)], recipe), [3, 1])
+        self.assertEqual(buy([weak, offer(1, 2000, tonnes=5, strong=80)], recipe), [4, 0])
+
 
 unittest.main()
