@@ -1,6 +1,7 @@
 #!/usr/bin/env python3
 """Tests the old Python buyer by itself."""
 
+import random
 import sys
 import unittest
 from decimal import Decimal
@@ -13,6 +14,18 @@ from wastepaper import Offer, Recipe, buy, dry_tonnes
 
 def offer(loads, price, tonnes=20, moisture=0, strong=50, contamination=0):
     return Offer(loads, *map(Decimal, [tonnes, price, moisture, strong, contamination]))
+
+
+def any_market(seed):
+    rng = random.Random(seed)
+
+    def any_offer():
+        loads = rng.choice([0, 1, 2, 5, 1000])
+        quality = rng.randrange(20), rng.randrange(30, 90), rng.randrange(5)
+        return offer(loads, rng.randrange(900, 3000), rng.choice([5, 18, 20, 24]), *quality)
+
+    recipe = Recipe(Decimal(rng.choice([10, 80, 200, 15_000])), rng.randrange(70), rng.randrange(1, 5), 14)
+    return [any_offer() for _ in range(rng.randrange(7))], recipe
 
 
 class OldBuyer(unittest.TestCase):
@@ -57,6 +70,19 @@ class OldBuyer(unittest.TestCase):
         self.assertEqual(buy([weak, offer(0, 2000, strong=80)], recipe), [4, 0])
         self.assertEqual(buy([weak, offer(1, 900, strong=80)], recipe), [3, 1])
         self.assertEqual(buy([weak, offer(1, 2000, tonnes=5, strong=80)], recipe), [4, 0])
+
+    def test_it_buys_the_whole_weight_or_else_all_that_there_is(self):
+        for seed in range(3000):
+            offers, recipe = any_market(seed)
+            loads = buy(offers, recipe)
+            bought = sum(count * dry_tonnes(one) for one, count in zip(offers, loads))
+            self.assertTrue(bought >= recipe.dry_tonnes or loads == [one.loads for one in offers], seed)
+
+    def test_an_offer_of_no_loads_changes_nothing(self):
+        for seed in range(3000):
+            offers, recipe = any_market(seed)
+            loads = [count for one, count in zip(offers, buy(offers, recipe)) if one.loads]
+            self.assertEqual(loads, buy([one for one in offers if one.loads], recipe), seed)
 
 
 unittest.main()
