@@ -28,8 +28,9 @@
 - A control character in a seller's name or a grade is shown as U+FFFD.
 - If an option is given twice, the last one counts.
 - The old buyer knows nothing of `--max-dry-tonnes`, and only patches with loads that meet every
-  quality limit by themselves. If its blend misses the recipe, its bill is shown with what it
-  misses, and with no saving. The new bill may then be the higher one.
+  quality limit by themselves. It keeps a load if giving it up would leave the order short. If its
+  blend misses the recipe, its bill is shown with what it misses, and with no saving. The new bill
+  may then be the higher one.
 - Among blends of the same cost, the old buyer's is kept, or else the first one found.
 - Each line of the file is an offer of its own, even if a seller has several. Other columns are ignored.
 - One bad line refuses the whole file. A figure with too many places is refused, and not rounded.

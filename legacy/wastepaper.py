@@ -56,9 +56,17 @@ class Order:
         self.missing_dry = recipe.dry_tonnes
         self.margins = [0, 0, 0]
 
+        # A premium load is one that meets every quality limit by itself.
+        self.is_premium = [min(margin) >= 0 for margin in self.load_margins]
+        self.unsold_premium_dry = sum(
+            offer.loads * self.load_dry[i] for i, offer in enumerate(offers) if self.is_premium[i]
+        )
+
     def add(self, index, count):
         self.loads[index] += count
         self.missing_dry -= count * self.load_dry[index]
+        if self.is_premium[index]:
+            self.unsold_premium_dry -= count * self.load_dry[index]
         self.margins = [
             total + count * margin for total, margin in zip(self.margins, self.load_margins[index])
         ]
@@ -74,14 +82,19 @@ class Order:
             if wanted >= left:
                 stack.pop()
 
+    def replaceable(self, index):
+        """Returns how many of an offer's loads can be given up, with the weight still made up."""
+        spare_dry = max(0, self.unsold_premium_dry - self.missing_dry)
+        return min(self.loads[index], int(spare_dry // self.load_dry[index]))
+
     def patch(self, limit, premium):
         """Swaps the worst loads for premium ones, until one limit is met or the premium runs out."""
         off_spec = [i for i, margin in enumerate(self.load_margins) if margin[limit] < 0]
         off_spec.sort(key=lambda i: self.load_margins[i][limit] / self.load_dry[i])
         for index in off_spec:
-            while premium and self.loads[index] > 0 and self.margins[limit] < 0:
+            while self.margins[limit] < 0 and (most := self.replaceable(index)) > 0:
                 # One load at a time, unless there are so many that it would take all day.
-                self.add(index, -max(1, self.loads[index] // 100))
+                self.add(index, -min(most, max(1, self.loads[index] // 100)))
                 self.fill(premium)
 
 
@@ -91,8 +104,7 @@ def buy(offers, recipe):
     by_price = sorted(range(len(offers)), key=lambda i: offers[i].price_per_load / order.load_dry[i])
     order.fill(by_price[::-1])
 
-    # A premium load is one that meets every quality limit by itself.
-    premium = [i for i in reversed(by_price) if min(order.load_margins[i]) >= 0]
+    premium = [i for i in reversed(by_price) if order.is_premium[i]]
     for limit in range(len(order.margins)):
         order.patch(limit, premium)
     return order.loads
