@@ -23,6 +23,10 @@ test "an offer is read exactly" {
 
 test "there may be no offers" { expect read_all(header).is_empty() }
 
+test "two other columns may have the same name" {
+  expect refusal("{header.trim()},note,note\nA,OCC,1,20,900,10,50,1,wet,late\n") == "accepted"
+}
+
 test refusal {
   "{header}A,OCC,1.5,20,900,10,50,1"   => "loads: must be a whole number, on line 2"
   "{header}A,OCC,-1,20,900,10,50,1"    => "loads: must be from 0 to 1,000,000, on line 2"
