@@ -24,7 +24,32 @@ test "an offer is read exactly" {
 test "there may be no offers" { expect read_all(header).is_empty() }
 
 test "two other columns may have the same name" {
-  expect refusal("{header.trim()},note,note\nA,OCC,1,20,900,10,50,1,wet,late\n") == "accepted"
+  expect refusal("{header.trim()},note,note\n{line},wet,late\n") == "accepted"
+}
+
+const line = "A,OCC,1,20,900,10,50,1"
+
+// Returns a file of one offer, with a column of 7s for each name, at its position.
+fn with_columns(columns: [(Int, Str)]) -> Text {
+  var names = header.trim().split(',').list(), cells = line.split(',').list()
+  for (at, name) in columns {
+    names.insert(at, name)
+    cells.insert(at, "7")
+  }
+
+  "{names.join(",")}\n{cells.join(",")}\n"
+}
+
+test "other columns change nothing, whatever they're called and wherever they are" {
+  others = ["note", " note", "", " ", "price"]
+  columns = [(each(0, 4, 8), each(others)), (each(0, 5, 9), each(others))]
+  expect read_all(with_columns(columns)) == read_all(with_columns([]))
+}
+
+test "a column that's needed is refused if it's there twice" {
+  name = each(header.trim().split(',').list())
+  message = refusal(with_columns([(each(0, 8), each(Text(name), " {name}"))]))
+  expect message.contains("twice") or message.contains("the same name")
 }
 
 test refusal {
