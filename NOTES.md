@@ -32,7 +32,8 @@
   blend misses the recipe, its bill is shown with what it misses, and with no saving. The new bill
   may then be the higher one.
 - Among blends of the same cost, the old buyer's is kept, or else the first one found.
-- Each line of the file is an offer of its own, even if a seller has several. Other columns are ignored.
+- Each line of the file is an offer of its own, even if a seller has several.
+- Other columns are ignored. A file is refused if it has one of the README's columns twice.
 - One bad line refuses the whole file. A figure with too many places is refused, and not rounded.
 - An offer's strong fiber and contamination can't add up to over 100%, its moisture has to be below
   100%, and its price can't be negative.

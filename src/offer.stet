@@ -26,5 +26,22 @@ pub data Offer {
 pub Offer is csv.Csv
 
 pub fn read_all(text: Str) -> List<Offer> {
-  csv.decode<Offer>(text, ',', csv.RecordOptions { trim_cells: true })
+  refuse_repeated_columns(text)
+  options = csv.Options {
+    header_rules: csv.HeaderRules { duplicate_names: :first },
+    max_row_bytes: text.size,
+  }
+
+  csv.decode_with<Offer>(text, options, records: csv.RecordOptions { trim_cells: true })
+}
+
+// Other columns may share a name, but there's no telling which of two prices is meant.
+fn refuse_repeated_columns(text: Str) {
+  var header = csv.reader(text, ',')
+  if not header.next() { return }
+  for column in csv.column_names<Offer>() {
+    if header.row.count(name => name.trim() == column) > 1 {
+      fail csv.RecordError { column, line: header.line, message: "appears twice" }
+    }
+  }
 }

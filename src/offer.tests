@@ -46,10 +46,14 @@ test "other columns change nothing, whatever they're called and wherever they ar
   expect read_all(with_columns(columns)) == read_all(with_columns([]))
 }
 
+test "another column may be of any length" {
+  expect refusal("{header.trim()},note\n{line},{"x".repeat(2_000_000)}") == "accepted"
+}
+
 test "a column that's needed is refused if it's there twice" {
   name = each(header.trim().split(',').list())
   message = refusal(with_columns([(each(0, 8), each(Text(name), " {name}"))]))
-  expect message.contains("twice") or message.contains("the same name")
+  expect message == "{name}: appears twice, on line 1"
 }
 
 test refusal {
