@@ -160,6 +160,23 @@ test "a market of few kinds of load is settled, and the same way however it's sp
   expect blends >= 30
 }
 
+const example: [u8] = embed "../examples/offers.csv"
+
+test "a list whose weights differ a little from day to day still gets a good blend" {
+  listed = offer.read_all(example.utf8() else panic("the example is text"))
+  var offers = List<Offer>()
+  for day in 0..5 {
+    for one in listed {
+      offers.push(Offer { ..one, tonnes_per_load: one.tonnes_per_load + Tonnes.units(10 * day) })
+    }
+  }
+
+  mill = Recipe { min_dry: 1_300, min_strong_fiber: 60, max_contamination: 2.5, max_moisture: 11 }
+  expect decided(offers, mill, 5_000) is :best_so_far(blend, _) and blend.cents < 143_000_00
+  narrow = Recipe { ..mill, min_dry: 1_550, max_dry: 1_560 }
+  expect decided(offers, narrow, 5_000) is :best_so_far(_, _)
+}
+
 test "no numbers that the limits allow cause an overflow" (offers: List<Offer>, recipe: Recipe) {
   match decide(market.convert(offers), recipe, [], 200) {
     :cheapest(blend) | :best_so_far(blend, _) => {
