@@ -160,6 +160,30 @@ test "a market of few kinds of load is settled, and the same way however it's sp
   expect blends >= 30
 }
 
+test "a search that's cut short comes within one load's price, however close the loads are" {
+  set_time_limit(120s)
+  var cut_short = 0
+  for seed in 0..60 {
+    (kinds, recipe) = market_of_few_kinds(seed, spread: [0, 20][seed % 2])
+    if settled_bill(kinds, recipe) is none { continue }
+
+    var rng = random.new(u64(seed))
+    offers = kinds.map(one => {
+      extra = Tonnes.units(rng.below([5, 50, 200][seed % 3]))
+      Offer { ..one, tonnes_per_load: one.tonnes_per_load + extra }
+    })
+
+    verdict = decided(offers, recipe, 5_000)
+    expect verdict is :cheapest(_) | :best_so_far(_, _)
+    if verdict is :best_so_far(blend, floor) {
+      expect offers.any(one => blend.cents - floor < one.price_per_load.units)
+      cut_short += 1
+    }
+  }
+
+  expect cut_short >= 15
+}
+
 const example: [u8] = embed "../examples/offers.csv"
 
 test "a list whose weights differ a little from day to day still gets a good blend" {
