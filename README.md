@@ -66,7 +66,8 @@ for the old blend, which is the one to beat. src/search.stet then splits the pos
 branches. For each, src/simplex.stet finds the cheapest fractional blend in floating point, and
 src/bound.stet turns that into an exact bound. Only an exact bound can rule a branch out. Where
 several offers have the same kind of load, src/alike.stet keeps a branch to the blends that take the
-cheapest of them first, and no other blend is cheaper.
+cheapest of them first, and no other blend is cheaper. src/rounding.stet turns fractional blends into
+whole loads to try, and works harder at that on every 64th branch.
 
 ## What's proved
 These hold for any offers and recipe, whatever the floating point gives, in every run that doesn't

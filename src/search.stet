@@ -9,7 +9,12 @@ import ./problem {
   Branch, Problem, Range, Region, Split, branch_size, divides, exact_total, in_branch, in_region,
   is_blend, total, trunk_size,
 }
+import ./rounding
 import ./simplex { Basis, Simplex }
+
+// Where many loads are nearly alike, the branches with the lowest floors may never get to whole
+// loads, so the search also dives for a blend this often.
+const branches_per_dive = 64
 
 pub data Found { loads: List<Int>, bill: i128 }
 
@@ -108,6 +113,11 @@ pub fn cheapest(problem: Problem, start: [Int], max_nodes: Int) -> Outcome {
     if not may_improve(best, node.floor) { break }
     if nodes >= max_nodes { return Outcome { best, unsearched: node.floor, nodes } }
     nodes += 1
+    if nodes % branches_per_dive == 0
+        and dive_from(problem, simplex, successions, node, seed: u64(nodes)) is some(loads) {
+      consider(problem, edit best, loads)
+    }
+
     if explore(problem, simplex, successions, node, edit best) is some((below, above)) {
       add(edit open, below)
       add(edit open, above)
@@ -200,7 +210,7 @@ fn explore(
 
   if edit solution.loads is some(loads) {
     alike.put_in_order(edit loads, successions, region)
-    consider(problem, edit best, nearest_whole(loads))
+    consider(problem, edit best, rounding.nearest(loads))
   }
 
   if not may_improve(best, floor) { return none }
@@ -220,8 +230,17 @@ fn explore(
   (half, Node { ..half, branch: above })
 }
 
-fn nearest_whole(loads: [F64]) -> List<Int> {
-  loads.map(taken => taken.round().to_int_clamped(0, Int.max_value()))
+fn dive_from(
+  problem: Problem,
+  simplex: Simplex,
+  successions: [Succession],
+  node: Node,
+  seed: u64,
+) -> List<Int>? {
+  proved require are_preferences(problem, successions)
+
+  region = alike.narrow(problem, successions, problem.region(node.branch))
+  rounding.dive(problem, simplex, simplex.solve(region, node.basis), seed)
 }
 
 // Returns none if the region has just one purchase.
@@ -253,7 +272,7 @@ fn choose_split(region: Region, fractional: List<F64>?) -> Split? {
 
 // Returns the whole number below a fractional one, if splitting there leaves two smaller ranges.
 fn inside(range: Range, value: F64) -> Int? {
-  if (value - value.round()).abs() < 1e-6 { return none }
+  if rounding.is_whole(value) { return none }
   below = try value.floor().to_int()
   if range.low <= below < range.high { below } else { none }
 }

@@ -1,0 +1,68 @@
+// Ways to get from a fractional blend to whole loads. They only propose a purchase, which the
+// search checks in exact arithmetic, so nothing depends on their being right.
+import random
+import ./problem { Problem, Range, Region }
+import ./simplex { Simplex, Solution }
+
+const tolerance = 1e-6
+
+// A dive chooses afresh up to this many of the blend's whole loads.
+const max_freed = 8
+
+// A step settles about one load. This only stops a dive that wanders.
+const max_steps = 30
+
+pub fn is_whole(taken: F64) -> Bool { (taken - taken.round()).abs() < tolerance }
+
+pub fn nearest(loads: [F64]) -> List<Int> {
+  loads.map(taken => taken.round().to_int_clamped(0, Int.max_value()))
+}
+
+// Keeps most of a fractional blend's whole loads, and then rounds one part load at a time, with the
+// rest solved again to make up for it. Each seed goes its own way. Returns none at a dead end.
+pub fn dive(problem: Problem, simplex: Simplex, take start: Solution, seed: u64) -> List<Int>? {
+  var rng = random.new(seed), solution = start
+  var region = keeping_most(problem, try solution.loads, edit rng)
+  for _ in 0..max_steps {
+    loads = try solution.loads
+    offer = rng.choice(positions(loads, taken => not is_whole(taken))) else return nearest(loads)
+    Range { low, high } = region.loads[offer]
+    if low == high { return none }
+
+    // The part load goes up, or else down if that leaves no blend.
+    below = loads[offer].floor().to_int_clamped(low, high - 1)
+    basis = solution.basis
+    region.loads[offer] = Range { low: below + 1, high }
+    solution = simplex.solve(region, basis)
+    if solution.loads is none {
+      region.loads[offer] = Range { low, high: below }
+      solution = simplex.solve(region, basis)
+    }
+  }
+
+  none
+}
+
+// Returns the purchases that have all but a few of a fractional blend's whole loads.
+fn keeping_most(problem: Problem, loads: [F64], edit rng: random.Rng) -> Region {
+  var region = problem.region(problem.trunk())
+  for offer, taken in loads {
+    region.loads[offer].low = (taken + tolerance).floor().to_int_clamped(0, problem.offered[offer])
+  }
+
+  for _ in 0..rng.below(max_freed + 1) {
+    offer = rng.choice(positions(region.loads, range => range.low > 0)) else break
+    region.loads[offer].low -= 1
+  }
+
+  region
+}
+
+fn positions<T>(items: [T], is_wanted: fn(T) -> Bool) -> List<Int> {
+  var found = List<Int>()
+  for at, item in items {
+    if is_wanted(item) { found.push(at) }
+  }
+
+  found
+}
