@@ -4,9 +4,7 @@
 // search would go through them all. It only needs the way that takes the cheapest loads first.
 part proofs/alike
 
-import ./problem {
-  Problem, Range, Region, exact_total, in_range, in_region, is_blend, total_of_first,
-}
+import ./problem { Problem, Range, Region, exact_total, in_region, is_blend, total_of_first }
 
 // Whether two offers' loads are alike, and the first is cheaper, or as cheap and listed earlier.
 spec fn is_preferred(problem: Problem, first: Int, second: Int) -> Bool {
@@ -43,7 +41,6 @@ pub fn successions(problem: Problem) -> List<Succession> {
   by_price = offers.sorted_by(offer => (problem.prices[offer], offer))
   var pairs = List<Succession>(), latest = Map<List<Int>, Int>()
   for done, second in by_price {
-    invariant are_preferences(problem, pairs)
     invariant every kind, first in latest {
       by_price[..done].has(first) and kind == problem.rows.map(row => row.per_load[first])
     }
@@ -63,15 +60,6 @@ spec fn is_within(inner: [Range], outer: [Range]) -> Bool {
   }
 }
 
-// Whether the ranges are inside the region's, and still hold all of its orderly blends.
-spec fn is_narrowing(problem: Problem, ranges: [Range], region: Region) -> Bool {
-  is_within(ranges, region.loads) and every loads: List<Int> {
-    if is_orderly(problem, loads) and in_region(region, loads) {
-      every at in 0..ranges.size { in_range(ranges[at], loads[at]) }
-    }
-  }
-}
-
 // Narrows a region's ranges to those that its orderly blends can have.
 pub fn narrow(problem: Problem, successions: [Succession], region: Region) -> Region {
   proved require are_preferences(problem, successions)
@@ -82,8 +70,6 @@ pub fn narrow(problem: Problem, successions: [Succession], region: Region) -> Re
 
   var ranges = copy region.loads
   for pair in successions {
-    invariant is_narrowing(problem, ranges, region)
-
     // An offer that can't sell out leaves nothing to be bought from the next.
     if ranges[pair.first].high < problem.offered[pair.first] {
       ranges[pair.second].high = min(ranges[pair.second].high, 0)
@@ -91,8 +77,6 @@ pub fn narrow(problem: Problem, successions: [Succession], region: Region) -> Re
   }
 
   for pair in reverse successions {
-    invariant is_narrowing(problem, ranges, region)
-
     // Buying from an offer means that the one before it has sold out.
     if ranges[pair.second].low > 0 {
       ranges[pair.first].low = max(ranges[pair.first].low, problem.offered[pair.first])

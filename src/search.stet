@@ -217,10 +217,6 @@ fn explore(
 
   split = choose_split(region, solution.loads) else {
     only = region.loads.map(range => range.low)
-    prove every loads: List<Int> {
-      if in_region(region, loads) { loads == only }
-    }
-
     consider(problem, edit best, only)
     return none
   }

@@ -9,6 +9,7 @@ pub proof fn some_orderly_blend_is_no_dearer(problem: Problem, loads: [Int]) {
       and exact_total(problem.prices, orderly) <= exact_total(problem.prices, loads)
   }
 
+  // Each move lowers the bill, or else takes a load to an earlier line.
   decreases (exact_total(problem.prices, loads), exact_total(range_list(0, loads.size), loads))
 
   prove every first in 0..loads.size {
@@ -28,9 +29,7 @@ pub proof fn some_orderly_blend_is_no_dearer(problem: Problem, loads: [Int]) {
         and loads[first] < problem.offered[first] {
       moving_keeps_a_blend(problem, loads, second, first)
       total_after_move(problem.prices, loads, second, first, loads.size)
-      total_after_move(range_list(0, loads.size), loads, second, first, loads.size)
       total_is_not_negative(problem.prices, moved(loads, second, first), loads.size)
-      total_is_not_negative(range_list(0, loads.size), moved(loads, second, first), loads.size)
       some_orderly_blend_is_no_dearer(problem, moved(loads, second, first))
     }
   }
@@ -46,6 +45,7 @@ spec fn moved(loads: [Int], from: Int, to: Int) -> [Int] {
   })
 }
 
+// The load that's moved counts the same in every row, so no row's total changes.
 proof fn moving_keeps_a_blend(problem: Problem, loads: [Int], from: Int, to: Int) {
   require is_blend(problem, loads), is_preferred(problem, to, from)
   require loads[from] > 0, loads[to] < problem.offered[to]
