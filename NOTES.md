@@ -7,6 +7,10 @@
   the dry weight, and moisture is a share of the delivered weight. "Dry" is bone dry, with no 10%
   air-dry allowance.
 - It doesn't say how sellers quote. Here a price is for one delivered load, so no bill is rounded.
+- It doesn't say what a repeated line means. Here each line is an offer of its own, so a line that's
+  pasted twice doubles what we may buy from that seller, with no warning. Should it be refused?
+- It doesn't say what a repeated option means. Here the last one counts, so a second, looser limit
+  replaces the first, and only the report's Recipe column shows it. Should it be refused?
 
 ## Rules that must always hold
 1. We buy whole loads, and never more of them than a seller offers.
@@ -26,14 +30,14 @@
 - The report rounds weights and shares to three places, with a half going up. So a room of 0.000 may
   be slightly more, and the rows' dry weights may not quite add up to the total.
 - A control character in a seller's name or a grade is shown as U+FFFD.
-- If an option is given twice, the last one counts.
 - The old buyer knows nothing of `--max-dry-tonnes`, and only patches with loads that meet every
   quality limit by themselves. It keeps a load if giving it up would leave the order short. If its
   blend misses the recipe, its bill is shown with what it misses, and with no saving. The new bill
   may then be the higher one.
 - Among blends of the same cost, the old buyer's is kept, or else the first one found.
-- Each line of the file is an offer of its own, even if a seller has several.
 - Other columns are ignored. A file is refused if it has one of the README's columns twice.
+- The file has to be UTF-8. Spaces around a cell are dropped, but a quoted cell can't have any outside
+  its quotes.
 - One bad line refuses the whole file. A figure with too many places is refused, and not rounded.
 - An offer's strong fiber and contamination can't add up to over 100%, its moisture has to be below
   100%, and its price can't be negative.

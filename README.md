@@ -49,16 +49,19 @@ Only `--dry-tonnes` is required. The offers are a CSV file with these columns:
 The search stops after `--max-nodes` branches, which is 100,000 by default. It then prints the best
 blend so far, and the most that a longer search could save. On made-up markets, 40 offers were
 searched to the end in about a second. With 150 it was usually cut short after 4 seconds, and with
-1,000 after 25, within 0.1% of the least possible bill. Time grows with offers times branches, so
-lower `--max-nodes` for a much longer list.
+1,000 after 25, within 0.1% of the least possible bill. Offers of the very same load don't make a
+market harder, but loads that are nearly alike do. Even 30 of those may be cut short, and the saving
+still to be had was then up to 2.5%. Time grows with offers times branches, so lower `--max-nodes`
+for a much longer list. A million branches can take 500 MB.
 
 | Exit code | Meaning |
 |-|-|
 | 0 | A blend was found. The first line says whether it's known to be the cheapest |
 | 1 | No blend exists |
-| 2 | An option or the file is wrong |
+| 2 | An option or the file is wrong, or the folder wastepaper.foreign is missing |
 | 3 | The search was cut short before it found a blend |
-| 4 | The Python module failed, or the report couldn't be written |
+| 4 | The Python module raised an error or gave a wrong answer, or the report couldn't be written |
+| 101 | The program or Python's process crashed, and there's no report |
 
 ## How it works
 legacy/wastepaper.py is the old module. The command calls it, in a sandbox, for the dry weights and
@@ -81,7 +84,7 @@ crash or hang.
 - The verdict is "cheapest" only if it is. Otherwise no blend costs less than the bound that's used
   for the saving still to be had. How close that bound comes is only tested.
 - The search never explores more than `--max-nodes` branches, and is only cut short once it has
-  explored exactly that many.
+  explored exactly that many. How long a branch takes isn't proved.
 - It doesn't go round in circles. It isn't cut short if `--max-nodes` is at least twice the number of
   possible purchases, times one more than the number of loads on offer. That's some 100 million for
   the example, and for a long list it's more than the option can hold. That far fewer usually do is
@@ -117,7 +120,8 @@ Python's dry weights have to be exact, and its purchase has to be on offer.
 ## What's only tested
 - Parsing the file and the options, the exit code for a wrong option, and the wording of errors.
 - The old buyer's choices, and src/old_buyer.py, which passes it the offers and the recipe.
-- How soon the search finishes, and how close its bound is when it's cut short.
+- How soon the search finishes. When it's cut short, whether it has found a blend that the old buyer
+  didn't, and how close that is to its bound.
 - That nothing crashes, as a sum that overflowed would. That stops the program with no report.
 
 Small markets are compared with trying every purchase, both in src/plan.tests and through the built
