@@ -49,8 +49,8 @@ Only `--dry-tonnes` is required. The offers are a CSV file with these columns:
 The search stops after `--max-nodes` branches, which is 100,000 by default. It then prints the best
 blend so far, and the most that a longer search could save. On made-up markets, 40 offers were
 searched to the end in about a second. With 150 it was usually cut short after 4 seconds, and with
-1,000 after 25, within 0.1% of the least possible bill. Offers of the very same load don't make a
-market harder, but loads that are nearly alike do. Even 30 of those may be cut short, and the saving
+1,000 after 25, within 0.1% of the least possible bill. Lines that repeat a load and its price don't make
+a market harder, but loads that are nearly alike do. Even 30 of those may be cut short, and the saving
 still to be had was then up to 2.5%. Time grows with offers times branches, so lower `--max-nodes`
 for a much longer list. A million branches can take 500 MB.
 
