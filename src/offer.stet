@@ -21,7 +21,15 @@ pub data Offer {
   moisture: Moisture,    // of the delivered weight
   strong_fiber: Share,   // of the dry weight
   contamination: Share,  // of the dry weight
-} where strong_fiber + contamination <= 100, "strong_fiber and contamination add up to over 100"
+
+  // These are none for an empty cell or a missing column, which means 0.
+  contracted: Loads? = none,  // We must buy this many of the loads.
+  min_order: Loads? = none,   // We buy either none of them, or at least this many.
+}
+  where strong_fiber + contamination <= 100, "strong_fiber and contamination add up to over 100",
+    (contracted else 0) <= loads, "contracted is above loads",
+    (contracted else 0) == 0 or (min_order else 0) <= loads,
+    "contracted is above 0 while min_order is above loads"
 
 pub Offer is csv.Csv
 
@@ -32,7 +40,8 @@ pub fn read_all(text: Str) -> List<Offer> {
     max_row_bytes: text.size,
   }
 
-  csv.decode_with<Offer>(text, options, records: csv.RecordOptions { trim_cells: true })
+  records = csv.RecordOptions { allow_missing: ["contracted", "min_order"], trim_cells: true }
+  csv.decode_with<Offer>(text, options, records: records)
 }
 
 // Other columns may share a name, but there's no telling which of two prices is meant.

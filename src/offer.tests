@@ -67,3 +67,39 @@ test refusal {
   "{header}A,OCC,1,20"                 => "a row has a different number of cells than the header, on line 2"
   "seller,grade\nA,OCC"                => "loads: there's no column with this name, on line 1"
 }
+
+const with_terms = "{header.trim()},contracted,min_order\n"
+
+fn terms(text: Str) -> List<(Int, Int)> {
+  read_all(text).map(offer => (Int(offer.contracted else 0), Int(offer.min_order else 0)))
+}
+
+test "a contract or a minimum order may be left empty, or have no column" {
+  expect terms("{with_terms}{line},1,\n{line}, ,1000000\n{line},0,0\n{line},1,1\n")
+    == [(1, 0), (0, 1_000_000), (0, 0), (1, 1)]
+  expect terms("{header.trim()}, min_order\n{line}, 3\n") == [(0, 3)]
+  expect terms("{header}{line}\n") == [(0, 0)]
+}
+
+test "any other contract or minimum order is refused" {
+  (cell, problem) = each(
+    ("-1", "must be from 0 to 1,000,000"),
+    ("1000001", "must be from 0 to 1,000,000"),
+    ("0.5", "must be a whole number"),
+    ("none", "must be a whole number"),
+  )
+
+  expect refusal("{with_terms}{line},,\n{line},{cell},\n") == "contracted: {problem}, on line 3"
+  expect refusal("{with_terms}{line},,\n{line},,{cell}\n") == "min_order: {problem}, on line 3"
+}
+
+test "a contract that can't be kept is refused" {
+  expect refusal("{with_terms}{line},2,\n") == "contracted is above loads, on line 2"
+  expect refusal("{with_terms}{line},1,2\n")
+    == "contracted is above 0 while min_order is above loads, on line 2"
+}
+
+test "so is either column, if it's there twice" {
+  name = each("contracted", "min_order")
+  expect refusal("{with_terms.trim()},{name}\n{line},,,\n") == "{name}: appears twice, on line 1"
+}

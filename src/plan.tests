@@ -91,12 +91,19 @@ test "every verdict agrees with trying all the purchases" {
   expect blends >= 100
 }
 
+fn with_few_loads(offer: Offer) -> Offer {
+  loads = offer.loads % 5
+  contracted = (offer.contracted else 0) % (loads + 1)
+  min_order = (offer.min_order else 0) % if contracted > 0 { loads + 1 } else { 6 }
+  Offer { ..offer, loads, contracted, min_order }
+}
+
 test "so does the verdict on offers and recipes of any size" (
   offers: [Offer; 3],
   recipe: Recipe,
   max_nodes: u8,
 ) {
-  few_loads = offers.map(offer => Offer { ..offer, loads: offer.loads % 5 })
+  few_loads = offers.map(with_few_loads)
   _ = check_against_model(few_loads, recipe, max_nodes)
 }
 
