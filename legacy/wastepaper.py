@@ -1,8 +1,8 @@
 """The mill's old wastepaper buyer.
 
-It converts each offer to dry weight, buys the cheapest dry tonnes, and then patches the blend by
-swapping its worst loads for premium ones. It never looks back, so it may overpay, and its blend may
-miss the recipe even though another blend would meet it.
+It converts each offer to dry weight, starts with the contracted loads, buys the cheapest dry tonnes,
+and then patches the blend by swapping its worst loads for premium ones. It never looks back, so it
+may overpay, and its blend may miss the recipe even though another blend would meet it.
 
 Amounts are Decimals, and shares are percentages. The default 28 digits hold every product and sum
 here exactly, for any order that a mill could take in.
@@ -20,6 +20,7 @@ class Offer:
     moisture: Decimal  # of the delivered weight
     strong_fiber: Decimal  # of the dry weight
     contamination: Decimal  # of the dry weight
+    contracted: int = 0  # bought from the start, and never given up
 
 
 @dataclass(frozen=True)
@@ -62,6 +63,10 @@ class Order:
             offer.loads * self.load_dry[i] for i, offer in enumerate(offers) if self.is_premium[i]
         )
 
+        for index, offer in enumerate(offers):
+            if offer.contracted:
+                self.add(index, offer.contracted)
+
     def add(self, index, count):
         self.loads[index] += count
         self.missing_dry -= count * self.load_dry[index]
@@ -85,7 +90,8 @@ class Order:
     def replaceable(self, index):
         """Returns how many of an offer's loads can be given up, with the weight still made up."""
         spare_dry = max(0, self.unsold_premium_dry - self.missing_dry)
-        return min(self.loads[index], int(spare_dry // self.load_dry[index]))
+        uncontracted = self.loads[index] - self.offers[index].contracted
+        return min(uncontracted, int(spare_dry // self.load_dry[index]))
 
     def patch(self, limit, premium):
         """Swaps the worst loads for premium ones, until one limit is met or the premium runs out."""

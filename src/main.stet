@@ -113,6 +113,7 @@ fn explain(error: PythonError) -> Text {
     :no_answer => "didn't answer"
     :wrong_dry_weight => "gave a wrong dry weight"
     :loads_not_on_offer => "bought loads that aren't on offer"
+    :broken_contract => "left out contracted loads"
   }
 }
 

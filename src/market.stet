@@ -8,7 +8,12 @@ import ./recipe { Recipe }
 pub type Lot { pub readonly offer: Offer, pub readonly dry: DryTonnes }
   claim @dry.units == @offer.tonnes_per_load.units * (10_000 - @offer.moisture.units)
 
-pub type PythonError = raised(Text) | no_answer | wrong_dry_weight | loads_not_on_offer
+pub type PythonError =
+  | raised(Text)
+  | no_answer
+  | wrong_dry_weight
+  | loads_not_on_offer
+  | broken_contract
 
 pub fn convert(offers: [Offer]) -> List<Lot> {
   claim if succeeds { result.map(lot => lot.offer) == offers }
@@ -36,6 +41,11 @@ pub fn convert(offers: [Offer]) -> List<Lot> {
 pub fn old_purchase(offers: [Offer], recipe: Recipe) -> List<Int> {
   claim before OldBuyer.buy(shown, wanted) { shown == offers and wanted == recipe }
   claim if succeeds { last OldBuyer.buy returned :ok(loads) and loads == result }
+  claim if succeeds {
+    result.size == offers.size and every at in 0..result.size {
+      (offers[at].contracted else 0) <= result[at] <= offers[at].loads
+    }
+  }
 
   loads = match OldBuyer.buy(offers, recipe) {
     :ok(loads) => loads
@@ -46,5 +56,9 @@ pub fn old_purchase(offers: [Offer], recipe: Recipe) -> List<Int> {
   is_on_offer = loads.size == offers.size
     and every at in 0..loads.size { 0 <= loads[at] <= offers[at].loads }
   if not is_on_offer { fail PythonError.loads_not_on_offer }
+  if any at in 0..loads.size { loads[at] < (offers[at].contracted else 0) } {
+    fail PythonError.broken_contract
+  }
+
   loads
 }

@@ -29,6 +29,18 @@ test "each quality limit reaches the old buyer" {
   expect old_purchase(offers, Recipe { min_dry: 80, max_moisture: 12 }) == [3, 2]
 }
 
+test "a contract reaches the old buyer, and a minimum order doesn't" {
+  offers = [sample(9, 1000, min_order: 5), sample(9, 2000, contracted: 1, min_order: 2)]
+  expect old_purchase(offers, Recipe { min_dry: 80 }) == [3, 1]
+}
+
+test "an old purchase that leaves out a contracted load is refused" {
+  OldBuyer.buy.answer_next(:ok([1]))
+  expect old_purchase([sample(2, 900, contracted: 2)], Recipe {
+    min_dry: 20,
+  }) fails :broken_contract
+}
+
 test "an old purchase of loads that aren't on offer is refused" {
   wrong: List<List<Int>> = [[3], [-1], [], [1, 1]]
   for loads in wrong {

@@ -4,6 +4,7 @@ import wastepaper
 
 
 def old_offer(offer):
+    """Leaves out the minimum order, which the old module knows nothing about."""
     return wastepaper.Offer(
         loads=offer.loads,
         tonnes_per_load=offer.tonnes_per_load,
@@ -11,6 +12,7 @@ def old_offer(offer):
         moisture=offer.moisture,
         strong_fiber=offer.strong_fiber,
         contamination=offer.contamination,
+        contracted=offer.contracted or 0,
     )
 
 

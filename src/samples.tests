@@ -8,6 +8,8 @@ pub fn sample(
   moisture: Moisture = 0,
   strong: Share = 50,
   contamination: Share = 0,
+  contracted: Loads = 0,
+  min_order: Loads = 0,
 ) -> Offer {
   Offer {
     seller: "Ames",
@@ -18,5 +20,7 @@ pub fn sample(
     moisture,
     strong_fiber: strong,
     contamination,
+    contracted,
+    min_order,
   }
 }

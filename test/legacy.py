@@ -4,6 +4,7 @@
 import random
 import sys
 import unittest
+from dataclasses import replace
 from decimal import Decimal
 from pathlib import Path
 
@@ -12,8 +13,8 @@ sys.path.insert(0, str(Path(__file__).resolve().parent.parent / "legacy"))
 from wastepaper import Offer, Recipe, buy, dry_tonnes
 
 
-def offer(loads, price, tonnes=20, moisture=0, strong=50, contamination=0):
-    return Offer(loads, *map(Decimal, [tonnes, price, moisture, strong, contamination]))
+def offer(loads, price, tonnes=20, moisture=0, strong=50, contamination=0, contracted=0):
+    return Offer(loads, *map(Decimal, [tonnes, price, moisture, strong, contamination]), contracted)
 
 
 def any_market(seed):
@@ -75,6 +76,31 @@ class OldBuyer(unittest.TestCase):
         for seed in range(3000):
             offers, recipe = any_market(seed)
             loads = buy(offers, recipe)
+            bought = sum(count * dry_tonnes(one) for one, count in zip(offers, loads))
+            self.assertTrue(bought >= recipe.dry_tonnes or loads == [one.loads for one in offers], seed)
+
+    def test_contracted_loads_count_toward_the_weight_even_if_they_are_dear_or_too_many(self):
+        offers = [offer(9, 1000), offer(9, 2000, contracted=3)]
+        self.assertEqual(buy(offers, Recipe(Decimal(80))), [1, 3])
+        self.assertEqual(buy(offers, Recipe(Decimal(20))), [0, 3])
+
+    def test_only_loads_beyond_the_contract_are_given_up(self):
+        recipe = Recipe(Decimal(80), min_strong_fiber=70)
+        premium = offer(9, 2000, strong=80)
+        self.assertEqual(buy([offer(9, 1000, strong=40), premium], recipe), [1, 3])
+        self.assertEqual(buy([offer(9, 1000, strong=40, contracted=2), premium], recipe), [2, 2])
+
+    def test_a_contracted_premium_load_is_not_there_to_replace_another(self):
+        offers = [offer(9, 1000, strong=40), offer(1, 2000, strong=80, contracted=1)]
+        self.assertEqual(buy(offers, Recipe(Decimal(80), min_strong_fiber=60)), [3, 1])
+
+    def test_it_keeps_every_contract_and_still_buys_the_whole_weight(self):
+        for seed in range(3000):
+            offers, recipe = any_market(seed)
+            rng = random.Random(seed)
+            offers = [replace(one, contracted=rng.choice([0, rng.randint(0, one.loads)])) for one in offers]
+            loads = buy(offers, recipe)
+            self.assertTrue(all(one.contracted <= count <= one.loads for one, count in zip(offers, loads)), seed)
             bought = sum(count * dry_tonnes(one) for one, count in zip(offers, loads))
             self.assertTrue(bought >= recipe.dry_tonnes or loads == [one.loads for one in offers], seed)
 
