@@ -2,24 +2,31 @@
 //
 // Such loads can stand in for each other, so one blend can be bought in a great many ways, and a
 // search would go through them all. It only needs the way that takes the cheapest loads first.
+// That leaves out an offer with a gap below its minimum order, whose loads can't move one at a
+// time.
 part proofs/alike
 
-import ./problem { Problem, Range, Region, exact_total, in_region, is_blend, total_of_first }
+import ./problem {
+  Problem, Range, Region, exact_total, in_region, is_blend, is_within, total_of_first,
+}
 
 // Whether two offers' loads are alike, and the first is cheaper, or as cheap and listed earlier.
 spec fn is_preferred(problem: Problem, first: Int, second: Int) -> Bool {
   0 <= first < problem.prices.size
     and 0 <= second < problem.prices.size
+    and not problem.terms[first].have_gap()
+    and not problem.terms[second].have_gap()
     and (every row in problem.rows { row.per_load[first] == row.per_load[second] })
     and (problem.prices[first] < problem.prices[second]
       or (problem.prices[first] == problem.prices[second] and first < second))
 }
 
-// A blend that takes nothing from an offer until those that are preferred to it are sold out.
+// A blend that takes only the least from an offer until those that are preferred to it are sold
+// out.
 pub spec fn is_orderly(problem: Problem, loads: [Int]) -> Bool {
   is_blend(problem, loads) and every first in 0..loads.size {
     every second in 0..loads.size {
-      if is_preferred(problem, first, second) and loads[second] > 0 {
+      if is_preferred(problem, first, second) and loads[second] > problem.terms[second].least {
         loads[first] == problem.offered[first]
       }
     }
@@ -45,19 +52,14 @@ pub fn successions(problem: Problem) -> List<Succession> {
       by_price[..done].has(first) and kind == problem.rows.map(row => row.per_load[first])
     }
 
-    if problem.offered[second] == 0 { continue }
+    terms = problem.terms[second]
+    if problem.offered[second] == terms.least or terms.have_gap() { continue }
     kind = problem.rows.map(row => row.per_load[second])
     if latest.get(kind) is some(first) { pairs.push(Succession { first, second }) }
     latest[kind] = second
   }
 
   pairs
-}
-
-spec fn is_within(inner: [Range], outer: [Range]) -> Bool {
-  inner.size == outer.size and every at in 0..inner.size {
-    outer[at].low <= inner[at].low and inner[at].high <= outer[at].high
-  }
 }
 
 // Narrows a region's ranges to those that its orderly blends can have.
@@ -70,15 +72,15 @@ pub fn narrow(problem: Problem, successions: [Succession], region: Region) -> Re
 
   var ranges = copy region.loads
   for pair in successions {
-    // An offer that can't sell out leaves nothing to be bought from the next.
+    // An offer that can't sell out leaves only the least to be bought from the next.
     if ranges[pair.first].high < problem.offered[pair.first] {
-      ranges[pair.second].high = min(ranges[pair.second].high, 0)
+      ranges[pair.second].high = min(ranges[pair.second].high, problem.terms[pair.second].least)
     }
   }
 
   for pair in reverse successions {
-    // Buying from an offer means that the one before it has sold out.
-    if ranges[pair.second].low > 0 {
+    // Buying more than the least from an offer means that the one before it has sold out.
+    if ranges[pair.second].low > problem.terms[pair.second].least {
       ranges[pair.first].low = max(ranges[pair.first].low, problem.offered[pair.first])
     }
   }

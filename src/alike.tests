@@ -1,15 +1,21 @@
 import ./problem { Row }
+import ./small_problems { plain_problem }
+import ./terms { Terms }
 
 // Offers 2, 0 and 4 are alike, and are bought in that order. Offer 3 is too, but has no loads.
-const market = Problem {
-  prices: [7, 7, 5, 6, 7],
-  offered: [2, 2, 2, 0, 2],
-  rows: [Row { per_load: [10, 11, 10, 10, 10], least: 30 }],
-}
+const market = plain_problem(prices: [7, 7, 5, 6, 7], offered: [2, 2, 2, 0, 2], rows: [
+  Row { per_load: [10, 11, 10, 10, 10], least: 30 },
+])
 
 test "alike offers are lined up by price, and then as they're listed" {
   expect successions(market)
     == [Succession { first: 2, second: 0 }, Succession { first: 0, second: 4 }]
+}
+
+test "an offer is left out if it has a gap below its minimum order, or no loads to choose" {
+  var given = copy market
+  given.terms[0] = each(Terms { min_order: 2 }, Terms { least: 2 })
+  expect successions(given) == [Succession { first: 2, second: 4 }]
 }
 
 // Returns each offer's least and most loads, once one offer's are limited.

@@ -1,9 +1,9 @@
 import ./problem { Row }
-import ./small_problems { least_bill, small_problem }
+import ./small_problems { least_bill, plain_problem, small_problem }
 
 // The cheapest fractional blend is 2 loads of the first offer and half a load of the second.
 fn two_offers(least: Int) -> Problem {
-  Problem { prices: [100, 301], offered: [2, 2], rows: [Row { per_load: [10, 20], least }] }
+  plain_problem(prices: [100, 301], offered: [2, 2], rows: [Row { per_load: [10, 20], least }])
 }
 
 fn of_whole(given: Problem, weights: Weights) -> Bound {

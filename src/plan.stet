@@ -7,6 +7,7 @@ import ./problem { Problem, Row, exact_total, is_blend, total_of_mix, trunk_size
 import ./recipe { Limit, Recipe }
 import ./rules { bill, is_valid }
 import ./search
+import ./terms { Terms }
 
 pub type Verdict =
   | cheapest(Blend)
@@ -72,6 +73,7 @@ fn as_problem(lots: [Lot], recipe: Recipe) -> Problem {
   Problem {
     prices: lots.map(lot => lot.offer.price_per_load.units),
     offered: lots.map(lot => lot.offer.loads),
+    terms: lots.map(_ => Terms {}),
     rows,
   }
 }

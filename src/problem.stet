@@ -1,12 +1,15 @@
 // The purchase as a problem in whole numbers: choose how many loads to take from each offer, so
-// that every row holds and the bill is as low as it can be.
+// that every row holds, each offer's terms are kept and the bill is as low as it can be.
 part proofs/problem
+
+import ./terms { Terms, keeps }
 
 // A row holds if the loads, each counted at its `per_load`, add up to at least `least`.
 pub data Row { per_load: List<Int>, least: Int }
 
-pub data Problem { prices: List<Int>, offered: List<Int>, rows: List<Row> }
+pub data Problem { prices: List<Int>, offered: List<Int>, terms: List<Terms>, rows: List<Row> }
   where offered.size == prices.size
+    and terms.size == prices.size
     and rows.all(row => row.per_load.size == prices.size)
     and prices.all(price => price >= 0)
 
@@ -28,6 +31,7 @@ pub spec fn exact_total(per_load: [Int], loads: [Int]) -> Int {
 pub spec fn is_blend(problem: Problem, loads: [Int]) -> Bool {
   loads.size == problem.offered.size
     and (every at in 0..loads.size { 0 <= loads[at] <= problem.offered[at] })
+    and (every at in 0..loads.size { keeps(problem.terms[at], loads[at]) })
     and every row in problem.rows { exact_total(row.per_load, loads) >= row.least }
 }
 
@@ -54,6 +58,7 @@ pub fn Problem.accepts(self, loads: [Int]) -> Bool {
 
   loads.size == @offered.size
     and (every at in 0..loads.size { 0 <= loads[at] <= @offered[at] })
+    and (every at in 0..loads.size { @terms[at].allow(loads[at]) })
     and @rows.all(row => total(row.per_load, loads) >= row.least)
 }
 
@@ -118,6 +123,24 @@ pub fn Problem.region(self, branch: Branch) -> Region {
   for narrowed in branch.narrowed { ranges[narrowed.offer] = narrowed.loads }
 
   Region { loads: ranges, count: branch.count }
+}
+
+pub spec fn is_within(inner: [Range], outer: [Range]) -> Bool {
+  inner.size == outer.size and every at in 0..inner.size {
+    outer[at].low <= inner[at].low and inner[at].high <= outer[at].high
+  }
+}
+
+// Narrows a region's ranges to those that the offers' terms allow.
+pub fn Problem.narrow(self, region: Region) -> Region {
+  require region.loads.size == @terms.size
+  claim is_within(result.loads, region.loads) and result.count == region.count
+  claim every loads: List<Int> {
+    if is_blend(self, loads) and in_region(region, loads) { in_region(result, loads) }
+  }
+
+  ranges = List.filled_by(@terms.size, at => @terms[at].narrow(region.loads[at]))
+  Region { loads: ranges, count: region.count }
 }
 
 // Divides the purchases with at most this many loads, from one offer or in all, from those with

@@ -3,6 +3,7 @@
 import random
 import ./problem { Problem, Range, Region }
 import ./simplex { Simplex, Solution }
+import ./terms { Terms }
 
 const tolerance = 1e-6
 
@@ -13,6 +14,16 @@ const max_freed = 8
 const max_steps = 30
 
 pub fn is_whole(taken: F64) -> Bool { (taken - taken.round()).abs() < tolerance }
+
+// How far a fractional number of loads is from a whole one, or from either side of the gap below a
+// minimum order.
+pub fn distance(terms: Terms, taken: F64) -> F64 {
+  max((taken - taken.round()).abs(), terms.depth_in_gap(taken))
+}
+
+pub fn is_settled(terms: Terms, taken: F64) -> Bool {
+  is_whole(taken) and terms.depth_in_gap(taken) < tolerance
+}
 
 pub fn nearest(loads: [F64]) -> List<Int> {
   loads.map(taken => taken.round().to_int_clamped(0, Int.max_value()))
@@ -25,17 +36,19 @@ pub fn dive(problem: Problem, simplex: Simplex, take start: Solution, seed: u64)
   var region = keeping_most(problem, try solution.loads, edit rng)
   for _ in 0..max_steps {
     loads = try solution.loads
-    offer = rng.choice(positions(loads, taken => not is_whole(taken))) else return nearest(loads)
+    unsettled = offers_where(problem, at => not is_settled(problem.terms[at], loads[at]))
+    offer = rng.choice(unsettled) else return nearest(loads)
+    terms = problem.terms[offer]
     Range { low, high } = region.loads[offer]
     if low == high { return none }
 
     // The part load goes up, or else down if that leaves no blend.
     below = loads[offer].floor().to_int_clamped(low, high - 1)
     basis = solution.basis
-    region.loads[offer] = Range { low: below + 1, high }
+    region.loads[offer] = terms.narrow(Range { low: below + 1, high })
     solution = simplex.solve(region, basis)
     if solution.loads is none {
-      region.loads[offer] = Range { low, high: below }
+      region.loads[offer] = terms.narrow(Range { low, high: below })
       solution = simplex.solve(region, basis)
     }
   }
@@ -47,21 +60,28 @@ pub fn dive(problem: Problem, simplex: Simplex, take start: Solution, seed: u64)
 fn keeping_most(problem: Problem, loads: [F64], edit rng: random.Rng) -> Region {
   var region = problem.region(problem.trunk())
   for offer, taken in loads {
-    region.loads[offer].low = (taken + tolerance).floor().to_int_clamped(0, problem.offered[offer])
+    whole = (taken + tolerance).floor().to_int_clamped(0, problem.offered[offer])
+    region.loads[offer].low = kept(problem.terms[offer], whole)
   }
 
   for _ in 0..rng.below(max_freed + 1) {
-    offer = rng.choice(positions(region.loads, range => range.low > 0)) else break
-    region.loads[offer].low -= 1
+    spare = offers_where(problem, at => region.loads[at].low > problem.terms[at].least)
+    offer = rng.choice(spare) else break
+    region.loads[offer].low = kept(problem.terms[offer], region.loads[offer].low - 1)
   }
 
-  region
+  problem.narrow(region)
 }
 
-fn positions<T>(items: [T], is_wanted: fn(T) -> Bool) -> List<Int> {
+// An order that's below its minimum is chosen afresh as a whole.
+fn kept(terms: Terms, loads: Int) -> Int {
+  if loads < terms.min_order { 0 } else { loads }
+}
+
+fn offers_where(problem: Problem, is_wanted: fn(Int) -> Bool) -> List<Int> {
   var found = List<Int>()
-  for at, item in items {
-    if is_wanted(item) { found.push(at) }
+  for offer in 0..problem.offered.size {
+    if is_wanted(offer) { found.push(offer) }
   }
 
   found

@@ -11,6 +11,7 @@ import ./problem {
 }
 import ./rounding
 import ./simplex { Basis, Simplex }
+import ./terms { Terms }
 
 // Where many loads are nearly alike, the branches with the lowest floors may never get to whole
 // loads, so the search also dives for a blend this often.
@@ -200,7 +201,7 @@ fn explore(
   }
 
   whole = problem.region(node.branch)
-  region = alike.narrow(problem, successions, whole)
+  region = alike.narrow(problem, successions, problem.narrow(whole))
   var solution = simplex.solve(region, node.basis)
   floor = match bound.of_region(problem, region, solution.weights) {
     :no_blend => return none
@@ -215,7 +216,7 @@ fn explore(
 
   if not may_improve(best, floor) { return none }
 
-  split = choose_split(region, solution.loads) else {
+  split = choose_split(problem.terms, region, solution.loads) else {
     only = region.loads.map(range => range.low)
     consider(problem, edit best, only)
     return none
@@ -235,12 +236,12 @@ fn dive_from(
 ) -> List<Int>? {
   proved require are_preferences(problem, successions)
 
-  region = alike.narrow(problem, successions, problem.region(node.branch))
+  region = alike.narrow(problem, successions, problem.narrow(problem.region(node.branch)))
   rounding.dive(problem, simplex, simplex.solve(region, node.basis), seed)
 }
 
 // Returns none if the region has just one purchase.
-fn choose_split(region: Region, fractional: List<F64>?) -> Split? {
+fn choose_split(terms: [Terms], region: Region, fractional: List<F64>?) -> Split? {
   claim if result is some(split) { divides(split, region) }
   claim if result is none {
     every range in region.loads { range.low >= range.high }
@@ -248,11 +249,16 @@ fn choose_split(region: Region, fractional: List<F64>?) -> Split? {
 
   if fractional is some(loads) {
     count = loads.sum()
-    if inside(region.count, count) is some(at) { return :count(at) }
+    if not rounding.is_whole(count) and inside(region.count, count) is some(at) {
+      return :count(at)
+    }
+
     var choice: Split? = none, farthest = 0.0
     for offer, taken in loads {
-      distance = (taken - taken.round()).abs()
-      if distance > farthest and inside(region.loads[offer], taken) is some(at) {
+      distance = rounding.distance(terms[offer], taken)
+      if distance > farthest
+          and not rounding.is_settled(terms[offer], taken)
+          and inside(region.loads[offer], taken) is some(at) {
         choice = :offer(offer, at)
         farthest = distance
       }
@@ -266,9 +272,8 @@ fn choose_split(region: Region, fractional: List<F64>?) -> Split? {
   :offer(offer, (region.loads[offer].low + region.loads[offer].high).floor_div(2))
 }
 
-// Returns the whole number below a fractional one, if splitting there leaves two smaller ranges.
+// Rounds a number down, if splitting there leaves two smaller ranges.
 fn inside(range: Range, value: F64) -> Int? {
-  if rounding.is_whole(value) { return none }
   below = try value.floor().to_int()
   if range.low <= below < range.high { below } else { none }
 }

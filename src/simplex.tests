@@ -1,5 +1,5 @@
 import ./problem { Range, Row }
-import ./small_problems { least_bill, small_problem }
+import ./small_problems { least_bill, plain_problem, small_problem }
 
 fn solved(given: Problem, region: Region) -> (List<F64>?, bound.Bound) {
   simplex = Simplex(given)
@@ -11,11 +11,8 @@ fn add_up(per_load: [Int], loads: [F64]) -> F64 {
   List.filled_by(loads.size, at => F64(per_load[at]) * loads[at]).sum()
 }
 
-const two_offers = Problem {
-  prices: [100, 301],
-  offered: [2, 2],
-  rows: [Row { per_load: [10, 20], least: 30 }],
-}
+const two_offers =
+  plain_problem(prices: [100, 301], offered: [2, 2], rows: [Row { per_load: [10, 20], least: 30 }])
 
 test "the cheap offer is used up, and half a load makes up the weight" {
   (loads, found) = solved(two_offers, two_offers.region(two_offers.trunk()))

@@ -1,6 +1,11 @@
 // Problems that are small enough to solve by trying every purchase.
 import random
 import ./problem { Problem, Row }
+import ./terms { Terms }
+
+pub fn plain_problem(prices: List<Int>, offered: List<Int>, rows: List<Row>) -> Problem {
+  Problem { prices, offered, terms: prices.map(_ => Terms {}), rows }
+}
 
 // The numbers are small, so that ties and rows that hold with no room are common.
 pub fn small_problem(seed: u32) -> Problem {
@@ -13,11 +18,11 @@ pub fn small_problem(seed: u32) -> Problem {
     rows.push(Row { per_load: List.filled_by(size, _ => rng.below(9) - 4), least: -rng.below(4) })
   }
 
-  Problem {
+  plain_problem(
     prices: List.filled_by(size, _ => rng.below(12)),
     offered: List.filled_by(size, _ => rng.below(5)),
-    rows,
-  }
+    rows: rows,
+  )
 }
 
 // Its offers each have one of a small problem's kinds of load, at a price of their own.
@@ -26,11 +31,22 @@ pub fn repetitive_problem(seed: u32) -> Problem {
   if kinds.prices.is_empty() { return kinds }
   var rng = random.new(u64(seed) + 1)
   chosen = List.filled_by(6, _ => rng.below(kinds.prices.size))
-  Problem {
+  plain_problem(
     prices: chosen.map(kind => kinds.prices[kind] + rng.below(3)),
     offered: chosen.map(_ => rng.below(3)),
     rows: kinds.rows.map(row => Row { ..row, per_load: chosen.map(kind => row.per_load[kind]) }),
-  }
+  )
+}
+
+// Gives some of the offers a least number of loads, a minimum order or both.
+pub fn with_terms(problem: Problem, seed: u32) -> Problem {
+  var rng = random.new(u64(seed) + 2)
+  terms = problem.offered.map(offered => Terms {
+    least: if rng.below(4) == 0 { rng.below(offered + 1) } else { 0 },
+    min_order: if rng.below(2) == 0 { rng.below(offered + 2) } else { 0 },
+  })
+
+  Problem { ..problem, terms }
 }
 
 pub fn every_purchase(offered: [Int]) -> List<List<Int>> {
@@ -42,12 +58,19 @@ pub fn every_purchase(offered: [Int]) -> List<List<Int>> {
   purchases
 }
 
-// Returns the least bill of any purchase that meets every row.
+// Returns the least bill of any purchase that meets every row and keeps the terms.
 pub fn least_bill(problem: Problem) -> Int? {
   every_purchase(problem.offered)
     .filter(loads => problem.rows.all(row => add_up(row.per_load, loads) >= row.least))
+    .filter(loads => keeps_terms(problem.terms, loads))
     .map(loads => add_up(problem.prices, loads))
     .min()
+}
+
+fn keeps_terms(terms: [Terms], loads: [Int]) -> Bool {
+  not any at in 0..loads.size {
+    loads[at] < terms[at].least or 0 < loads[at] < terms[at].min_order
+  }
 }
 
 fn add_up(per_load: [Int], loads: [Int]) -> Int {

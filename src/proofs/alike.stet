@@ -15,7 +15,7 @@ pub proof fn some_orderly_blend_is_no_dearer(problem: Problem, loads: [Int]) {
   prove every first in 0..loads.size {
     every second in 0..loads.size {
       if is_preferred(problem, first, second)
-          and loads[second] > 0
+          and loads[second] > problem.terms[second].least
           and loads[first] < problem.offered[first] {
         any orderly: List<Int> {
           is_orderly(problem, orderly)
@@ -25,7 +25,7 @@ pub proof fn some_orderly_blend_is_no_dearer(problem: Problem, loads: [Int]) {
     }
   } by {
     if is_preferred(problem, first, second)
-        and loads[second] > 0
+        and loads[second] > problem.terms[second].least
         and loads[first] < problem.offered[first] {
       moving_keeps_a_blend(problem, loads, second, first)
       total_after_move(problem.prices, loads, second, first, loads.size)
@@ -48,7 +48,7 @@ spec fn moved(loads: [Int], from: Int, to: Int) -> [Int] {
 // The load that's moved counts the same in every row, so no row's total changes.
 proof fn moving_keeps_a_blend(problem: Problem, loads: [Int], from: Int, to: Int) {
   require is_blend(problem, loads), is_preferred(problem, to, from)
-  require loads[from] > 0, loads[to] < problem.offered[to]
+  require loads[from] > problem.terms[from].least, loads[to] < problem.offered[to]
   claim is_blend(problem, moved(loads, from, to))
 
   prove every row in problem.rows {
