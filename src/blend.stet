@@ -10,6 +10,7 @@ pub type Blend {
   pub readonly cents: i128,
   pub readonly kilograms: i128,  // as delivered
   pub readonly dry: i128,        // in units of DryTonnes, of which a kilogram has 10,000
+  pub readonly keeps_min_orders: Bool,
 
   // These are weights multiplied by hundredths of a percent.
   strong_fiber: i128,
@@ -35,17 +36,21 @@ pub fn Blend.of(lots: [Lot], loads: [Int]) -> Blend {
     cents: total(lots, loads, lot => lot.offer.price_per_load.units),
     kilograms: total(lots, loads, lot => lot.offer.tonnes_per_load.units),
     dry: total(lots, loads, lot => lot.dry.units),
+    keeps_min_orders: every at in 0..loads.size {
+      loads[at] == 0 or loads[at] >= (lots[at].offer.min_order else 0)
+    },
     strong_fiber: total(lots, loads, lot => lot.dry.units * lot.offer.strong_fiber.units),
     contamination: total(lots, loads, lot => lot.dry.units * lot.offer.contamination.units),
     moisture: total(lots, loads, lot => lot.offer.tonnes_per_load.units * lot.offer.moisture.units),
   }
 }
 
-// Whether a blend's bill and weights are the totals of its loads from these lots.
+// Whether a blend's bill, weights and other facts are those of its loads from these lots.
 pub spec fn adds_up(blend: Blend, lots: [Lot]) -> Bool {
   blend.cents == rules.bill(lots, blend.loads)
     and blend.kilograms == exact_total(rules.delivered_weights(lots), blend.loads)
     and blend.dry == exact_total(rules.dry_weights(lots), blend.loads)
+    and blend.keeps_min_orders == rules.keeps_min_orders(lots, blend.loads)
     and blend.strong_fiber == exact_total(rules.strong_fiber_weights(lots), blend.loads)
     and blend.contamination == exact_total(rules.contamination_weights(lots), blend.loads)
     and blend.moisture == exact_total(rules.water_weights(lots), blend.loads)
@@ -101,11 +106,11 @@ pub fn Reading.room(self) -> i128 {
 }
 
 pub fn Blend.missed_limits(self, recipe: Recipe) -> List<Limit> {
-  // A blend is said to miss the recipe, and each limit, just when it does.
+  // A blend is said to miss the limits, and each one of them, just when it does.
   claim every lots: List<Lot> {
     if adds_up(self, lots) {
       result == missed(lots, recipe, @loads)
-        and result.is_empty() == rules.meets_recipe(lots, recipe, @loads)
+        and result.is_empty() == rules.meets_limits(lots, recipe, @loads)
     }
   }
 

@@ -3,11 +3,12 @@ part proofs/plan
 
 import ./blend { Blend, adds_up }
 import ./market { Lot }
+import ./offer { Offer }
 import ./problem { Problem, Row, exact_total, is_blend, total_of_mix, trunk_size }
 import ./recipe { Limit, Recipe }
 import ./rules { bill, is_valid }
 import ./search
-import ./terms { Terms }
+import ./terms { Terms, keeps }
 
 pub type Verdict =
   | cheapest(Blend)
@@ -19,8 +20,8 @@ pub type Verdict =
 pub fn decide(lots: [Lot], recipe: Recipe, old_loads: [Int], max_nodes: Int) -> Verdict {
   require max_nodes >= 0
 
-  // A blend is whole loads that are on offer, it meets every limit, and its bill and weights are
-  // right.
+  // A blend is whole loads that are on offer, it keeps our terms with the sellers, it meets every
+  // limit, and its bill and weights are right.
   claim if result is :cheapest(blend) | :best_so_far(blend, _) {
     is_valid(lots, recipe, blend.loads)
       and blend.cents == bill(lots, blend.loads)
@@ -73,9 +74,16 @@ fn as_problem(lots: [Lot], recipe: Recipe) -> Problem {
   Problem {
     prices: lots.map(lot => lot.offer.price_per_load.units),
     offered: lots.map(lot => lot.offer.loads),
-    terms: lots.map(_ => Terms {}),
+    terms: lots.map(lot => as_terms(lot.offer)),
     rows,
   }
+}
+
+// A contract commits us to the line, and so to its minimum order.
+fn as_terms(offer: Offer) -> Terms {
+  contracted = offer.contracted else 0
+  min_order = offer.min_order else 0
+  Terms { least: if contracted > 0 { max(contracted, min_order) } else { 0 }, min_order }
 }
 
 fn as_row(lots: [Lot], limit: Limit, allowed: Int) -> Row {

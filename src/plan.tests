@@ -14,6 +14,8 @@ fn model_bill(offers: [Offer], recipe: Recipe, loads: [Int]) -> i128? {
   var bill: i128 = 0, wet: i128 = 0, water: i128 = 0, strong: i128 = 0, dirt: i128 = 0
   for at, offer in offers {
     if not (0 <= loads[at] <= offer.loads) { return none }
+    if loads[at] < (offer.contracted else 0) { return none }
+    if 0 < loads[at] < (offer.min_order else 0) { return none }
     weight = i128(loads[at]) * offer.tonnes_per_load.units * 100_000_000
     its_water = weight * offer.moisture.units / 10_000
     bill += i128(loads[at]) * offer.price_per_load.units
@@ -89,6 +91,31 @@ test "every verdict agrees with trying all the purchases" {
   }
 
   expect blends >= 100
+}
+
+// Gives some of a market's lines a contract, a minimum order or both.
+fn with_terms(offers: [Offer], seed: Int) -> List<Offer> {
+  var rng = random.new(u64(seed) + 1)
+  offers.map(offer => {
+    contracted = if rng.below(4) == 0 { rng.below(offer.loads + 1) } else { 0 }
+    min_order = rng.below(offer.loads + if contracted > 0 { 1 } else { 2 })
+    Offer { ..offer, contracted, min_order }
+  })
+}
+
+test "so does every verdict on our terms with the sellers" {
+  set_time_limit(120s)
+  var blends = 0
+  for seed in 0..400 {
+    (plain, recipe) = small_market(seed)
+    offers = with_terms(plain, seed)
+    verdict = check_against_model(offers, recipe, 100_000)
+    expect verdict is :cheapest(_) | :impossible
+    if verdict is :cheapest(_) { blends += 1 }
+    _ = check_against_model(offers, recipe, seed % 4)
+  }
+
+  expect blends >= 60
 }
 
 fn with_few_loads(offer: Offer) -> Offer {
@@ -224,6 +251,24 @@ test "two loads that each miss the recipe can meet it together" {
   expect market.old_purchase(offers, recipe) == [0, 1]
   expect decided(offers, recipe) is :cheapest(blend) and blend.loads == [1, 1]
   expect decided(offers, recipe, 0) is :undecided
+}
+
+test "contracted loads are bought even if they're dear, or more than we need" {
+  offers = [sample(5, 1000), sample(5, 9000, contracted: 2)]
+  expect decided(offers, Recipe { min_dry: 60 }) is :cheapest(blend) and blend.loads == [1, 2]
+  expect decided(offers, Recipe { min_dry: 1 }) is :cheapest(over) and over.loads == [0, 2]
+  expect decided(offers, Recipe { min_dry: 1, max_dry: 39 }) is :impossible
+}
+
+test "a minimum order is met, or else the line is left alone" {
+  recipe = Recipe { min_dry: 40 }
+  (min_order, loads) = each((2, [2, 0]), (3, [3, 0]), (4, [0, 2]), (6, [0, 2]))
+  offers = [sample(5, 1000, min_order: min_order), sample(5, 1900)]
+  expect decided(offers, recipe) is :cheapest(blend) and blend.loads == loads
+}
+
+test "an old blend that breaks a minimum order isn't fallen back on" {
+  expect decided([sample(5, 1000, min_order: 3)], Recipe { min_dry: 40 }, 0) is :undecided
 }
 
 test "with no search at all, a valid old blend is kept" {

@@ -9,7 +9,7 @@ import ./standing { valid_meets_every_limit }
 import ./wording { is_table }
 
 pub fn render(lots: [Lot], recipe: Recipe, old_blend: Blend, verdict: Verdict) -> Text {
-  proved require adds_up(old_blend, lots)
+  proved require is_old_blend(old_blend, lots)
   proved require if verdict is :cheapest(blend) | :best_so_far(blend, _) {
     adds_up(blend, lots) and rules.is_valid(lots, recipe, blend.loads)
   }
@@ -27,6 +27,13 @@ pub fn render(lots: [Lot], recipe: Recipe, old_blend: Blend, verdict: Verdict) -
       """
     :undecided | :impossible => "{top}\n\n{bills(recipe, old_blend, none)}"
   }
+}
+
+// The old buyer's purchase is checked to be on offer, and to keep the contracts.
+pub spec fn is_old_blend(blend: Blend, lots: [Lot]) -> Bool {
+  adds_up(blend, lots)
+    and rules.is_on_offer(lots, blend.loads)
+    and rules.keeps_contracts(lots, blend.loads)
 }
 
 fn headline(verdict: Verdict) -> Text {
@@ -92,7 +99,7 @@ fn purchase_row(lot: Lot, loads: Int) -> List<Text> {
 
 fn bills(recipe: Recipe, old_blend: Blend, new_blend: Blend?) -> Text {
   claim every lots: List<Lot> {
-    if adds_up(old_blend, lots) {
+    if is_old_blend(old_blend, lots) {
       is_table(result, wording.bill_rows(lots, recipe, old_blend.loads, new_blend?.cents))
     }
   }
@@ -101,7 +108,7 @@ fn bills(recipe: Recipe, old_blend: Blend, new_blend: Blend?) -> Text {
   if new_blend is some(blend) { rows.push(["New bill", money(blend.cents)]) }
 
   // A blend that misses the recipe is of no use, so there's no saving to be had against it.
-  missed = old_blend.missed_limits(recipe)
+  missed = misses(recipe, old_blend)
   if missed.is_empty() {
     rows.push(["Old bill", money(old_blend.cents)])
     if new_blend is some(blend) { rows.push(["Saving", money(old_blend.cents - blend.cents)]) }
@@ -109,17 +116,24 @@ fn bills(recipe: Recipe, old_blend: Blend, new_blend: Blend?) -> Text {
     rows.push([
       "Old bill",
       money(old_blend.cents),
-      "for a blend that misses the recipe on {subjects(missed)}",
+      "for a blend that misses the recipe on {missed.join(", ")}",
     ])
   }
 
   lay_out(rows, [:left, :right])
 }
 
-fn subjects(missed: [Limit]) -> Text {
-  claim result == wording.subjects(missed)
+fn misses(recipe: Recipe, blend: Blend) -> List<Text> {
+  claim every lots: List<Lot> {
+    if is_old_blend(blend, lots) {
+      result == wording.misses(lots, recipe, blend.loads)
+        and result.is_empty() == rules.is_valid(lots, recipe, blend.loads)
+    }
+  }
 
-  missed.map(limit => Text(limit.subject)).join(", ")
+  var subjects = blend.missed_limits(recipe).map(limit => Text(limit.subject))
+  if not blend.keeps_min_orders { subjects.push("minimum orders") }
+  subjects
 }
 
 fn limits(recipe: Recipe, blend: Blend) -> Text {

@@ -54,6 +54,17 @@ test "no saving is shown against an old blend that misses the recipe" {
     """
 }
 
+test "nor against one that breaks a minimum order, which is listed after the limits" {
+  strict = market.convert([sample(9, 1000, min_order: 3)])
+  (old_blend, new_blend) = (Blend.of(strict, [2]), Blend.of(strict, [3]))
+  expect bills(Recipe { min_dry: 40 }, old_blend, new_blend) == """
+    New bill  3,000.00
+    Old bill  2,000.00  for a blend that misses the recipe on minimum orders
+
+    """
+  expect misses(Recipe { min_dry: 41 }, old_blend) == ["dry weight", "minimum orders"]
+}
+
 test "a search that's cut short says how much more could be saved" {
   expect headline(:best_so_far(Blend.of(lots(), [2, 0, 1]), 390_000))
     .contains("at most 100.50 more")

@@ -12,11 +12,22 @@ pub spec fn is_on_offer(lots: [Lot], loads: [Int]) -> Bool {
   loads.size == lots.size and every at in 0..loads.size { 0 <= loads[at] <= lots[at].offer.loads }
 }
 
+pub spec fn keeps_contracts(lots: [Lot], loads: [Int]) -> Bool {
+  loads.size == lots.size
+    and every at in 0..loads.size { loads[at] >= (lots[at].offer.contracted else 0) }
+}
+
+pub spec fn keeps_min_orders(lots: [Lot], loads: [Int]) -> Bool {
+  loads.size == lots.size and every at in 0..loads.size {
+    loads[at] == 0 or loads[at] >= (lots[at].offer.min_order else 0)
+  }
+}
+
 pub spec fn bill(lots: [Lot], loads: [Int]) -> Int {
   exact_total(lots.map(lot => lot.offer.price_per_load.units), loads)
 }
 
-pub spec fn meets_recipe(lots: [Lot], recipe: Recipe, loads: [Int]) -> Bool {
+pub spec fn meets_limits(lots: [Lot], recipe: Recipe, loads: [Int]) -> Bool {
   delivered = exact_total(delivered_weights(lots), loads)
   dry = exact_total(dry_weights(lots), loads)
   strong_fiber = exact_total(strong_fiber_weights(lots), loads)
@@ -31,7 +42,10 @@ pub spec fn meets_recipe(lots: [Lot], recipe: Recipe, loads: [Int]) -> Bool {
 }
 
 pub spec fn is_valid(lots: [Lot], recipe: Recipe, loads: [Int]) -> Bool {
-  is_on_offer(lots, loads) and meets_recipe(lots, recipe, loads)
+  is_on_offer(lots, loads)
+    and keeps_contracts(lots, loads)
+    and keeps_min_orders(lots, loads)
+    and meets_limits(lots, recipe, loads)
 }
 
 // These are for one load of each lot. Each share that a weight is multiplied by makes its units

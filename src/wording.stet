@@ -136,20 +136,26 @@ spec fn subject(limit: Limit) -> List<u8> {
   }
 }
 
-pub spec fn subjects(limits: [Limit]) -> List<u8> { limits.map(subject).join(", ") }
+// What a purchase misses the recipe on, in the order that it's listed.
+pub spec fn misses(lots: [Lot], recipe: Recipe, loads: [Int]) -> List<List<u8>> {
+  limits = missed(lots, recipe, loads).map(subject)
+  min_orders: List<List<u8>> = ["minimum orders"]
+  if rules.keeps_min_orders(lots, loads) { limits } else { limits + min_orders }
+}
 
-// A saving is shown just when there's a new bill, and the old blend meets the recipe.
+// A saving is shown just when there's a new bill, and the old blend meets the recipe and keeps
+// our terms with the sellers.
 pub spec fn bill_rows(lots: [Lot], recipe: Recipe, old_loads: [Int], new_bill: Int?) -> List<Row> {
   old_bill = rules.bill(lots, old_loads)
   old_row: Row = ["Old bill", money(old_bill)]
-  misses: Row = [
-    "for a blend that misses the recipe on " + subjects(missed(lots, recipe, old_loads)),
+  caveat: Row = [
+    "for a blend that misses the recipe on " + misses(lots, recipe, old_loads).join(", "),
   ]
-  is_comparable = rules.meets_recipe(lots, recipe, old_loads)
-  cents = new_bill else return [if is_comparable { old_row } else { old_row + misses }]
+  is_comparable = rules.is_valid(lots, recipe, old_loads)
+  cents = new_bill else return [if is_comparable { old_row } else { old_row + caveat }]
   new_row: Row = ["New bill", money(cents)]
   saving: Row = ["Saving", money(old_bill - cents)]
-  if is_comparable { [new_row, old_row, saving] } else { [new_row, old_row + misses] }
+  if is_comparable { [new_row, old_row, saving] } else { [new_row, old_row + caveat] }
 }
 
 pub spec fn headline(lots: [Lot], verdict: Verdict) -> List<u8> {
