@@ -33,6 +33,8 @@ pub data Offer {
 
 pub Offer is csv.Csv
 
+pub fn Offer.has_terms(self) -> Bool { (@contracted else 0) > 0 or (@min_order else 0) > 0 }
+
 pub fn read_all(text: Str) -> List<Offer> {
   refuse_repeated_columns(text)
   options = csv.Options {

@@ -68,24 +68,43 @@ fn purchases(lots: [Lot], blend: Blend) -> Text {
     is_table(result, wording.purchase_rows(lots, blend.loads))
   }
 
-  var rows: List<List<Text>> = [["Seller", "Grade", "Loads", "Offered", "Dry tonnes", "Cost"]]
+  has_terms = lots.any(lot => lot.offer.has_terms())
+  var rows: List<List<Text>> = [
+    shown(has_terms, [
+      "Seller", "Grade", "Loads", "Offered", "Contracted", "Min order", "Dry tonnes", "Cost",
+    ]),
+  ]
   for at, lot in lots {
     invariant if rules.is_on_offer(lots, blend.loads) {
       rows == wording.first_purchase_rows(at, lots, blend.loads)
     }
 
-    if blend.loads[at] != 0 { rows.push(purchase_row(lot, blend.loads[at])) }
+    if blend.loads[at] != 0 {
+      rows.push(shown(has_terms, purchase_row(lot, blend.loads[at])))
+    }
   }
 
-  rows.push([
+  loads = blend.loads.sum().with_commas()
+  rows.push(shown(has_terms, [
     "Total",
     "",
-    blend.loads.sum().with_commas(),
+    loads,
+    "",
+    "",
     "",
     dry_tonnes(blend.dry),
     money(blend.cents),
-  ])
-  lay_out(rows, [:left, :left, :right, :right, :right, :right])
+  ]))
+  lay_out(rows, [:left, :left, :right, :right, :right, :right, :right, :right])
+}
+
+// Leaves out a row's Contracted and Min order cells, unless some line has such terms.
+fn shown(has_terms: Bool, take row: List<Text>) -> List<Text> {
+  require row.size == 8
+  claim result == wording.shown(has_terms, old row)
+
+  if not has_terms { row.remove_range(4, 6) }
+  row
 }
 
 fn purchase_row(lot: Lot, loads: Int) -> List<Text> {
@@ -94,7 +113,16 @@ fn purchase_row(lot: Lot, loads: Int) -> List<Text> {
   offer = lot.offer
   dry = dry_tonnes(i128(loads) * lot.dry.units)
   cost = money(i128(loads) * offer.price_per_load.units)
-  [offer.seller, offer.grade, loads.with_commas(), offer.loads.with_commas(), dry, cost]
+  [
+    offer.seller,
+    offer.grade,
+    loads.with_commas(),
+    offer.loads.with_commas(),
+    (offer.contracted else 0).with_commas(),
+    (offer.min_order else 0).with_commas(),
+    dry,
+    cost,
+  ]
 }
 
 fn bills(recipe: Recipe, old_blend: Blend, new_blend: Blend?) -> Text {

@@ -46,6 +46,16 @@ test "a report has the purchases, both bills and the limits" {
     """
 }
 
+test "the terms are shown if any line has some, even one that we don't buy from" {
+  listed = market.convert([sample(9, 1000), sample(9, 900, min_order: 10)])
+  expect purchases(listed, Blend.of(listed, [2, 0])) == """
+    Seller  Grade  Loads  Offered  Contracted  Min order  Dry tonnes      Cost
+    Ames    OCC        2        9           0          0      40.000  2,000.00
+    Total              2                                      40.000  2,000.00
+
+    """
+}
+
 test "no saving is shown against an old blend that misses the recipe" {
   expect bills(mill, Blend.of(lots(), [3, 0, 0]), Blend.of(lots(), [2, 0, 1])) == """
     New bill  4,000.50

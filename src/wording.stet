@@ -87,20 +87,38 @@ pub spec fn purchase_row(offer: Offer, loads: Int) -> Row {
     offer.grade,
     decimal_with_commas(loads),
     decimal_with_commas(offer.loads),
+    decimal_with_commas(offer.contracted else 0),
+    decimal_with_commas(offer.min_order else 0),
     dry_tonnes(loads * rules.dry_weight(offer)),
     money(loads * offer.price_per_load.units),
   ]
 }
 
+spec fn has_terms(lots: [Lot]) -> Bool {
+  any lot in lots {
+    (lot.offer.contracted else 0) > 0 or (lot.offer.min_order else 0) > 0
+  }
+}
+
+// The fifth and sixth cells are only shown if some line has a contract or a minimum order.
+pub spec fn shown(with_terms: Bool, row: Row) -> Row {
+  if with_terms or row.size < 6 { row } else { row[..4] + row[6..] }
+}
+
 // The heading, and a row for each of the first `offers` offers that any loads are bought from.
 pub spec fn first_purchase_rows(offers: Int, lots: [Lot], loads: [Int]) -> List<Row> {
-  heading: Row = ["Seller", "Grade", "Loads", "Offered", "Dry tonnes", "Cost"]
-  if offers <= 0 or offers > lots.size or offers > loads.size { return [heading] }
+  heading: Row = [
+    "Seller", "Grade", "Loads", "Offered", "Contracted", "Min order", "Dry tonnes", "Cost",
+  ]
+  if offers <= 0 or offers > lots.size or offers > loads.size {
+    return [shown(has_terms(lots), heading)]
+  }
+
   earlier = first_purchase_rows(offers - 1, lots, loads)
   if loads[offers - 1] == 0 {
     earlier
   } else {
-    earlier + [purchase_row(lots[offers - 1].offer, loads[offers - 1])]
+    earlier + [shown(has_terms(lots), purchase_row(lots[offers - 1].offer, loads[offers - 1]))]
   }
 }
 
@@ -111,10 +129,12 @@ pub spec fn purchase_rows(lots: [Lot], loads: [Int]) -> List<Row> {
     "",
     decimal_with_commas(loads.sum()),
     "",
+    "",
+    "",
     dry_tonnes(dry),
     money(rules.bill(lots, loads)),
   ]
-  first_purchase_rows(lots.size, lots, loads) + [total]
+  first_purchase_rows(lots.size, lots, loads) + [shown(has_terms(lots), total)]
 }
 
 // Whether the text is these rows, as the library lines them up.
