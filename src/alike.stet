@@ -1,4 +1,4 @@
-// Offers whose loads are alike, in that they count the same in every row.
+// Offers whose loads are alike, in that they count the same in every row and for any cap.
 //
 // Such loads can stand in for each other, so one blend can be bought in a great many ways, and a
 // search would go through them all. It only needs the way that takes the cheapest loads first.
@@ -10,6 +10,19 @@ import ./problem {
   Problem, Range, Region, exact_total, in_region, is_blend, is_within, total_of_first,
 }
 
+// What one of an offer's loads counts for.
+data Kind { in_rows: List<Int>, for_cap: (Int, Int)? }
+
+// An offer's seller and the weight of its loads, if there's a cap.
+fn for_cap(problem: Problem, offer: Int) -> (Int, Int)? {
+  cap = try problem.cap
+  (cap.sellers.of_offer[offer], cap.per_load[offer])
+}
+
+fn kind_of(problem: Problem, offer: Int) -> Kind {
+  Kind { in_rows: problem.rows.map(row => row.per_load[offer]), for_cap: for_cap(problem, offer) }
+}
+
 // Whether two offers' loads are alike, and the first is cheaper, or as cheap and listed earlier.
 spec fn is_preferred(problem: Problem, first: Int, second: Int) -> Bool {
   0 <= first < problem.prices.size
@@ -17,6 +30,7 @@ spec fn is_preferred(problem: Problem, first: Int, second: Int) -> Bool {
     and not problem.terms[first].have_gap()
     and not problem.terms[second].have_gap()
     and (every row in problem.rows { row.per_load[first] == row.per_load[second] })
+    and for_cap(problem, first) == for_cap(problem, second)
     and (problem.prices[first] < problem.prices[second]
       or (problem.prices[first] == problem.prices[second] and first < second))
 }
@@ -46,15 +60,15 @@ pub fn successions(problem: Problem) -> List<Succession> {
 
   offers = List.filled_by(problem.prices.size, offer => offer)
   by_price = offers.sorted_by(offer => (problem.prices[offer], offer))
-  var pairs = List<Succession>(), latest = Map<List<Int>, Int>()
+  var pairs = List<Succession>(), latest = Map<Kind, Int>()
   for done, second in by_price {
     invariant every kind, first in latest {
-      by_price[..done].has(first) and kind == problem.rows.map(row => row.per_load[first])
+      by_price[..done].has(first) and kind == kind_of(problem, first)
     }
 
     terms = problem.terms[second]
     if problem.offered[second] == terms.least or terms.have_gap() { continue }
-    kind = problem.rows.map(row => row.per_load[second])
+    kind = kind_of(problem, second)
     if latest.get(kind) is some(first) { pairs.push(Succession { first, second }) }
     latest[kind] = second
   }

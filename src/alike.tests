@@ -1,4 +1,6 @@
+import ./cap { Cap }
 import ./problem { Row }
+import ./sellers { Sellers }
 import ./small_problems { plain_problem }
 import ./terms { Terms }
 
@@ -16,6 +18,12 @@ test "an offer is left out if it has a gap below its minimum order, or no loads 
   var given = copy market
   given.terms[0] = each(Terms { min_order: 2 }, Terms { least: 2 })
   expect successions(given) == [Succession { first: 2, second: 4 }]
+}
+
+test "under a cap, only one seller's offers are alike" {
+  sellers = Sellers.named(["Birch", "Ames", "Ames", "Ames", "Ames"])
+  cap = Cap { share: 5_000, per_load: market.rows[0].per_load, sellers }
+  expect successions(Problem { ..market, cap }) == [Succession { first: 2, second: 4 }]
 }
 
 // Returns each offer's least and most loads, once one offer's are limited.

@@ -1,16 +1,25 @@
 // The purchase as a problem in whole numbers: choose how many loads to take from each offer, so
-// that every row holds, each offer's terms are kept and the bill is as low as it can be.
+// that every row holds, each offer's terms and any cap are kept, and the bill is as low as it can
+// be.
 part proofs/problem
 
+import ./cap { Cap, is_under }
 import ./terms { Terms, keeps }
 
 // A row holds if the loads, each counted at its `per_load`, add up to at least `least`.
 pub data Row { per_load: List<Int>, least: Int }
 
-pub data Problem { prices: List<Int>, offered: List<Int>, terms: List<Terms>, rows: List<Row> }
+pub data Problem {
+  prices: List<Int>,
+  offered: List<Int>,
+  terms: List<Terms>,
+  rows: List<Row>,
+  cap: Cap? = none,
+}
   where offered.size == prices.size
     and terms.size == prices.size
     and rows.all(row => row.per_load.size == prices.size)
+    and (cap is not some(given) or given.per_load.size == prices.size)
     and prices.all(price => price >= 0)
 
 pub data Range { low: Int, high: Int }
@@ -32,7 +41,8 @@ pub spec fn is_blend(problem: Problem, loads: [Int]) -> Bool {
   loads.size == problem.offered.size
     and (every at in 0..loads.size { 0 <= loads[at] <= problem.offered[at] })
     and (every at in 0..loads.size { keeps(problem.terms[at], loads[at]) })
-    and every row in problem.rows { exact_total(row.per_load, loads) >= row.least }
+    and (every row in problem.rows { exact_total(row.per_load, loads) >= row.least })
+    and (problem.cap is not some(cap) or is_under(cap, loads))
 }
 
 pub spec fn in_range(range: Range, value: Int) -> Bool { range.low <= value <= range.high }
@@ -60,6 +70,7 @@ pub fn Problem.accepts(self, loads: [Int]) -> Bool {
     and (every at in 0..loads.size { 0 <= loads[at] <= @offered[at] })
     and (every at in 0..loads.size { @terms[at].allow(loads[at]) })
     and @rows.all(row => total(row.per_load, loads) >= row.least)
+    and (@cap is not some(cap) or cap.allows(loads))
 }
 
 // A region, kept as just the ranges that splitting has narrowed, since many wait to be searched.

@@ -1,6 +1,7 @@
 import ./problem { Row }
 import ./small_problems {
-  every_purchase, least_bill, plain_problem, repetitive_problem, small_problem, with_terms,
+  every_purchase, least_bill, plain_problem, repetitive_problem, small_problem, with_cap,
+  with_terms,
 }
 
 test "a full search agrees with trying every purchase" {
@@ -32,6 +33,17 @@ test "so does one whose offers have terms, whether or not their loads are alike"
   }
 }
 
+test "so does one with a cap, with or without terms" {
+  for number in 0..1500 {
+    seed = u32(number)
+    plain = if seed % 3 == 0 { repetitive_problem(seed) } else { small_problem(seed) }
+    given = with_cap(if seed % 2 == 0 { plain } else { with_terms(plain, seed) }, seed)
+    outcome = cheapest(given, [], 10_000)
+    expect outcome.unsearched is none
+    expect outcome.best?.bill == least_bill(given).map(bill => i128(bill))
+  }
+}
+
 test "one split gets past a minimum order, however large it is" {
   var given = plain_problem(prices: [5, 9], offered: [1_000_000, 1_000_000], rows: [
     Row { per_load: [1, 1], least: 400_000 },
@@ -43,7 +55,8 @@ test "one split gets past a minimum order, however large it is" {
 }
 
 test "a search that's cut short stays honest" (seed: u32, start: u16) {
-  given = each(small_problem(seed), with_terms(small_problem(seed), seed))
+  plain = small_problem(seed)
+  given = each(plain, with_terms(plain, seed), with_cap(with_terms(plain, seed), seed))
   least = least_bill(given)
   purchases = every_purchase(given.offered)
   loads = purchases[start % purchases.size]

@@ -1,6 +1,8 @@
 // Problems that are small enough to solve by trying every purchase.
 import random
+import ./cap { Cap }
 import ./problem { Problem, Row }
+import ./sellers { Sellers }
 import ./terms { Terms }
 
 pub fn plain_problem(prices: List<Int>, offered: List<Int>, rows: List<Row>) -> Problem {
@@ -49,6 +51,14 @@ pub fn with_terms(problem: Problem, seed: u32) -> Problem {
   Problem { ..problem, terms }
 }
 
+// Shares the offers among three sellers, and caps their shares of the first row.
+pub fn with_cap(problem: Problem, seed: u32) -> Problem {
+  var rng = random.new(u64(seed) + 3)
+  sellers = Sellers { of_offer: problem.prices.map(_ => rng.below(3)), count: 3 }
+  share = [0, 4_000, 5_000, 6_000, 7_500, 10_000][rng.below(6)]
+  Problem { ..problem, cap: Cap { share, per_load: problem.rows[0].per_load, sellers } }
+}
+
 pub fn every_purchase(offered: [Int]) -> List<List<Int>> {
   var purchases: List<List<Int>> = [[]]
   for most in offered {
@@ -58,11 +68,12 @@ pub fn every_purchase(offered: [Int]) -> List<List<Int>> {
   purchases
 }
 
-// Returns the least bill of any purchase that meets every row and keeps the terms.
+// Returns the least bill of any purchase that meets every row and keeps the terms and the cap.
 pub fn least_bill(problem: Problem) -> Int? {
   every_purchase(problem.offered)
     .filter(loads => problem.rows.all(row => add_up(row.per_load, loads) >= row.least))
     .filter(loads => keeps_terms(problem.terms, loads))
+    .filter(loads => problem.cap is not some(cap) or keeps_cap(cap, loads))
     .map(loads => add_up(problem.prices, loads))
     .min()
 }
@@ -71,6 +82,18 @@ fn keeps_terms(terms: [Terms], loads: [Int]) -> Bool {
   not any at in 0..loads.size {
     loads[at] < terms[at].least or 0 < loads[at] < terms[at].min_order
   }
+}
+
+fn keeps_cap(cap: Cap, loads: [Int]) -> Bool {
+  cap.sellers.of_offer.all(seller => {
+    its_loads = List.filled_by(loads.size, at => if cap.sellers.of_offer[at] == seller {
+      loads[at]
+    } else {
+      0
+    })
+
+    10_000 * add_up(cap.per_load, its_loads) <= cap.share * add_up(cap.per_load, loads)
+  })
 }
 
 fn add_up(per_load: [Int], loads: [Int]) -> Int {
