@@ -1,11 +1,12 @@
 // Finds the cheapest fractional blend in a region, by the dual simplex method.
 //
-// This is the only floating point in the program, and nothing depends on its being right. It
-// proposes loads to try and weights for an exact bound, so a rounding error can only cost time.
+// This is in floating point, and nothing depends on its being right. It proposes loads to try and
+// weights for an exact bound, so a rounding error can only cost time.
 //
 // The variables are the loads from each offer, followed by each row's total. The last row counts
 // the loads. There's one basic variable for each row, and every other is at an end of its range.
 import ./bound { Weight, Weights }
+import ./inverse { Inverse }
 import ./problem { Problem, Region }
 
 const tolerance = 1e-9
@@ -72,7 +73,9 @@ pub fn Simplex.solve(self, region: Region, start: Basis) -> Solution {
     // This variable goes to the end that it has passed, and others make up the difference.
     edit leaving = variables[basis[slot]]
     leaving.value = if violation > 0 { leaving.high } else { leaving.low }
-    direction = inverse[slot].map(entry => if violation > 0 { entry } else { -entry })
+    var only_leaving = List.filled(basis.size, 0.0)
+    only_leaving[slot] = if violation > 0 { 1.0 } else { -1.0 }
+    direction = inverse.row_factors(only_leaving)
     effects = @combine(direction)
     basis[slot] = choose_entering(
       edit variables,
@@ -123,13 +126,14 @@ fn Simplex.entry(self, row: Int, variable: Int) -> F64 {
 
 // Adds up the rows, each times its factor, and returns every variable's factor in the sum.
 fn Simplex.combine(self, factors: [F64]) -> List<F64> {
-  var sum = List.filled(@prices.values.size, 0.0)
+  offers = @prices.values.size
+  var sum = List.filled(offers + factors.size, 0.0)
   for row, factor in factors {
     if factor == 0 { continue }
     for at, value in @rows[row].values { sum[at] += factor * value }
   }
 
-  for factor in factors { sum.push(-factor) }
+  for row, factor in factors { sum[offers + row] = -factor }
   sum
 }
 
@@ -141,49 +145,22 @@ fn Simplex.net_prices(self, duals: [F64]) -> List<F64> {
 }
 
 // Returns what each row's total is worth, which leaves every basic variable a net price of 0.
-fn Simplex.duals(self, basis: [Int], inverse: [List<F64>]) -> List<F64> {
-  var duals = List.filled(basis.size, 0.0)
-  for slot, variable in basis {
-    if variable >= @prices.values.size { continue }
-    for row, entry in inverse[slot] { duals[row] += @prices.values[variable] * entry }
-  }
-
-  duals
+fn Simplex.duals(self, basis: [Int], inverse: Inverse) -> List<F64> {
+  prices = @prices.values
+  inverse.row_factors(basis.map(variable => if variable < prices.size {
+    prices[variable]
+  } else {
+    0.0
+  }))
 }
 
-// Inverts the basic variables' columns, by Gauss-Jordan elimination.
-fn Simplex.invert(self, basis: [Int]) -> List<List<F64>> {
-  size = basis.size
-  var matrix = List.filled_by(size, row => List.filled_by(2 * size, column => {
-    if column < size {
-      @entry(row, basis[column])
-    } else if column == size + row {
-      1.0
-    } else {
-      0.0
-    }
-  }))
-
-  for column in 0..size {
-    for row in column + 1..size {
-      if matrix[row][column].abs() > matrix[column][column].abs() { matrix.swap(row, column) }
-    }
-
-    pivot = matrix[column][column]
-    for edit entry in matrix[column] { entry /= pivot }
-    for row in 0..size {
-      factor = matrix[row][column]
-      if row == column or factor == 0 { continue }
-      for at in column..2 * size { matrix[row][at] -= factor * matrix[column][at] }
-    }
-  }
-
-  for edit row in matrix { row.remove_range(0, size) }
-  matrix
+// Inverts the basic variables' columns.
+fn Simplex.invert(self, basis: [Int]) -> Inverse {
+  Inverse.of(basis.size, [], (row, slot) => @entry(row, basis[slot]))
 }
 
 // Gives the basic variables the values that make every row come to 0.
-fn Simplex.place_basic(self, edit variables: [Variable], basis: [Int], inverse: [List<F64>]) {
+fn Simplex.place_basic(self, edit variables: [Variable], basis: [Int], inverse: Inverse) {
   for at in basis { variables[at].value = 0.0 }
   var excesses = List<F64>()
   for row, scaled in @rows {
@@ -192,9 +169,7 @@ fn Simplex.place_basic(self, edit variables: [Variable], basis: [Int], inverse: 
     excesses.push(excess)
   }
 
-  for slot, at in basis {
-    for row, excess in excesses { variables[at].value -= inverse[slot][row] * excess }
-  }
+  for slot, factor in inverse.column_factors(excesses) { variables[basis[slot]].value = -factor }
 }
 
 // Makes up a shortfall with the variables that do it most cheaply. Those that aren't enough move to
