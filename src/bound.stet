@@ -3,14 +3,14 @@
 // Take the bill, and subtract each row's surplus times a weight. For a purchase that meets every
 // row, that's no more than the bill. It's also a plain sum over the offers, so its least value in a
 // region is easy to find. Any weights give a true bound, and those of the cheapest fractional blend
-// give that blend's cost.
+// give that blend's cost. A cap counts as a row for each seller.
 import ./problem {
   Problem, Range, Region, exact_total, in_range, in_region, is_blend, total_of_first, total_of_mix,
 }
 
 // The weights are whole numbers, and stand for fractions over `bill`. With a `bill` of 0, they can
 // only show that a region has no blend.
-pub data Weights { bill: Weight, rows: List<Weight>, count: i128 }
+pub data Weights { bill: Weight, rows: List<Weight>, count: i128, sellers: List<Weight> = [] }
 pub type Weight = i128 where it >= 0
 
 pub type Bound = no_blend | at_least(i128) | unknown
@@ -55,6 +55,10 @@ fn weighted_bound(problem: Problem, region: Region, weights: Weights) -> i128 {
     subtract(edit net_prices, row.per_load, weight)
   }
 
+  if problem.cap is some(cap) {
+    subtract_weighted(edit net_prices, cap.weighted_row(weights.sellers))
+  }
+
   bound + least_total(net_prices, region)
 }
 
@@ -92,6 +96,20 @@ fn subtract(edit net_prices: [i128], per_load: [Int], weight: i128) {
   }
 
   for at, amount in per_load { net_prices[at] -= i128(amount) * weight }
+}
+
+fn subtract_weighted(edit net_prices: [i128], per_load: [i128]) {
+  require per_load.size == net_prices.size
+  claim every loads: List<Int> {
+    if loads.size == per_load.size {
+      exact_total(net_prices, loads)
+        == exact_total(old net_prices, loads) - exact_total(per_load, loads)
+    }
+  } by {
+    total_of_mix(net_prices, 1, old net_prices, -1, per_load, loads, loads.size)
+  }
+
+  for at, amount in per_load { net_prices[at] -= amount }
 }
 
 fn least_total(net_prices: [i128], region: Region) -> i128 {

@@ -1,5 +1,5 @@
 import ./problem { Row }
-import ./small_problems { least_bill, plain_problem, small_problem }
+import ./small_problems { least_bill, plain_problem, small_problem, with_cap }
 
 // The cheapest fractional blend is 2 loads of the first offer and half a load of the second.
 fn two_offers(least: Int) -> Problem {
@@ -27,10 +27,17 @@ test "no weights give a bound above the least bill" (
   bill: u8,
   rows: [u8; 4],
   count: i8,
+  sellers: [u8; 3],
 ) {
-  given = small_problem(seed)
+  given = each(small_problem(seed), with_cap(small_problem(seed), seed))
   least = least_bill(given) else return
-  weights = Weights { bill, rows: rows.map(weight => Weight(weight)), count }
+  weights = Weights {
+    bill,
+    rows: rows.map(weight => Weight(weight)),
+    count,
+    sellers: sellers.map(weight => Weight(weight)),
+  }
+
   found = of_whole(given, weights)
   expect found is :unknown or (found is :at_least(cents) and cents <= least)
 }

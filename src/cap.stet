@@ -2,7 +2,8 @@
 //
 // It's like a row for each seller. But a row has a number for every offer, so with many sellers
 // those would be far too large to write out.
-import ./problem { exact_total, total }
+import ./bound { Weight }
+import ./problem { exact_total, total, total_of_mix }
 import ./sellers { Sellers, only_from }
 
 // No seller supplies more than `share` ten-thousandths of the loads' total weight.
@@ -22,4 +23,20 @@ pub fn Cap.allows(self, loads: [Int]) -> Bool {
 
   most = @share * total(@per_load, loads)
   @sellers.totals(@per_load, loads).all(supplied => 10_000 * supplied <= most)
+}
+
+// Adds up the sellers' rows, each times its weight. A row has what each load does for the room that
+// its seller has under the cap.
+pub fn Cap.weighted_row(self, weights: [Weight]) -> List<i128> {
+  require weights.size == @sellers.count
+  claim result.size == @per_load.size
+  claim every loads: List<Int> {
+    if loads.size == @per_load.size and is_under(self, loads) { exact_total(result, loads) >= 0 }
+  }
+
+  for_all = @share * weights.sum(weight => i128(weight))
+  List.filled_by(
+    @per_load.size,
+    at => @per_load[at] * (for_all - 10_000 * weights[@sellers.of_offer[at]]),
+  )
 }

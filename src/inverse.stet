@@ -53,7 +53,8 @@ pub fn Inverse.of(size: Size, take keys: List<Key>, entry: fn(Int, Int) -> F64) 
   Inverse { keys, rows, columns, in_key_rows, in_key_columns, core }
 }
 
-fn all_but(size: Size, taken: [Int]) -> List<Int> {
+// Returns the numbers below `size` that aren't taken, in order.
+pub fn all_but(size: Size, taken: [Int]) -> List<Int> {
   var numbers = List.filled_by(size, number => number)
   for number in taken { numbers[number] = -1 }
   numbers.retain(number => number >= 0)

@@ -1,5 +1,5 @@
 import ./problem { Range, Row }
-import ./small_problems { least_bill, plain_problem, small_problem }
+import ./small_problems { least_bill, plain_problem, small_problem, with_cap }
 
 fn solved(given: Problem, region: Region) -> (List<F64>?, bound.Bound) {
   simplex = Simplex(given)
@@ -28,7 +28,7 @@ test "a limit on the number of loads raises the bound, or leaves no blend" {
 
 // A blend whose cost equals a true bound is the cheapest.
 test "the fractional blend meets every row, and costs what the bound says" (seed: u32) {
-  given = small_problem(seed)
+  given = each(small_problem(seed), with_cap(small_problem(seed), seed))
   (proposed, found) = solved(given, given.region(given.trunk()))
   loads = proposed else {
     expect found == :no_blend and least_bill(given) is none
@@ -37,6 +37,19 @@ test "the fractional blend meets every row, and costs what the bound says" (seed
 
   for at, taken in loads { expect -1e-6 <= taken <= F64(given.offered[at]) + 1e-6 }
   for row in given.rows { expect add_up(row.per_load, loads) >= F64(row.least) - 1e-6 }
+  if given.cap is some(cap) {
+    for seller in 0..cap.sellers.count {
+      own = List.filled_by(loads.size, at => if cap.sellers.of_offer[at] == seller {
+        loads[at]
+      } else {
+        0.0
+      })
+
+      expect add_up(cap.per_load, own)
+        <= F64(cap.share) / 10_000.0 * add_up(cap.per_load, loads) + 1e-6
+    }
+  }
+
   cost = (add_up(given.prices, loads) - 1e-6).ceil().to_int() else panic("it's small")
   expect found == :at_least(cost)
 }
