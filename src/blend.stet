@@ -3,7 +3,11 @@ import ./market { Lot }
 import ./problem { exact_total }
 import ./recipe { Limit, Recipe }
 import ./rules
-import ./standing { Standing, goes_before, is_ranking, missed, standing, valid_meets_every_limit }
+import ./sellers { Sellers }
+import ./standing {
+  most_from_one_seller, supplied_by_sellers, top_seller, Standing, goes_before, is_ranking, missed,
+  standing, valid_meets_every_limit,
+}
 
 pub type Blend {
   pub readonly loads: List<Int>,  // from each lot
@@ -11,6 +15,10 @@ pub type Blend {
   pub readonly kilograms: i128,  // as delivered
   pub readonly dry: i128,        // in units of DryTonnes, of which a kilogram has 10,000
   pub readonly keeps_min_orders: Bool,
+
+  // The seller that supplies the most dry weight, or the first in the file of those that tie.
+  pub readonly top_seller: Text,
+  top_seller_dry: i128,
 
   // These are weights multiplied by hundredths of a percent.
   strong_fiber: i128,
@@ -22,6 +30,16 @@ fn total(lots: [Lot], loads: [Int], per_load: fn(Lot) -> Int) -> i128 {
   problem.total(lots.map(per_load), loads)
 }
 
+// Returns, for each lot, the dry weight that its seller supplies from all lots.
+fn supplies(lots: [Lot], loads: [Int]) -> List<i128> {
+  require loads.size == lots.size
+  claim result == supplied_by_sellers(lots, loads)
+
+  sellers = Sellers.named(lots.map(lot => lot.offer.seller))
+  totals = sellers.totals(lots.map(lot => lot.dry.units), loads)
+  sellers.of_offer.map(seller => totals[seller])
+}
+
 pub fn Blend.of(lots: [Lot], loads: [Int]) -> Blend {
   require loads.size == lots.size
   claim result.loads == loads and adds_up(result, lots)
@@ -31,6 +49,8 @@ pub fn Blend.of(lots: [Lot], loads: [Int]) -> Blend {
     == rules.strong_fiber_weights(lots)
   prove lots.map(lot => lot.dry.units * lot.offer.contamination.units)
     == rules.contamination_weights(lots)
+  supplied = supplies(lots, loads)
+  top_seller_dry = supplied.max() else 0
   Blend {
     loads,
     cents: total(lots, loads, lot => lot.offer.price_per_load.units),
@@ -39,6 +59,8 @@ pub fn Blend.of(lots: [Lot], loads: [Int]) -> Blend {
     keeps_min_orders: every at in 0..loads.size {
       loads[at] == 0 or loads[at] >= (lots[at].offer.min_order else 0)
     },
+    top_seller: if supplied.find(top_seller_dry) is some(at) { lots[at].offer.seller } else { "" },
+    top_seller_dry,
     strong_fiber: total(lots, loads, lot => lot.dry.units * lot.offer.strong_fiber.units),
     contamination: total(lots, loads, lot => lot.dry.units * lot.offer.contamination.units),
     moisture: total(lots, loads, lot => lot.offer.tonnes_per_load.units * lot.offer.moisture.units),
@@ -51,6 +73,8 @@ pub spec fn adds_up(blend: Blend, lots: [Lot]) -> Bool {
     and blend.kilograms == exact_total(rules.delivered_weights(lots), blend.loads)
     and blend.dry == exact_total(rules.dry_weights(lots), blend.loads)
     and blend.keeps_min_orders == rules.keeps_min_orders(lots, blend.loads)
+    and blend.top_seller == top_seller(lots, blend.loads)
+    and blend.top_seller_dry == most_from_one_seller(lots, blend.loads)
     and blend.strong_fiber == exact_total(rules.strong_fiber_weights(lots), blend.loads)
     and blend.contamination == exact_total(rules.contamination_weights(lots), blend.loads)
     and blend.moisture == exact_total(rules.water_weights(lots), blend.loads)
@@ -71,6 +95,7 @@ fn Blend.reading(self, recipe: Recipe, limit: Limit) -> Reading? {
     :min_strong_fiber => (@strong_fiber, @dry)
     :max_contamination => (@contamination, @dry)
     :max_moisture => (@moisture, @kilograms)
+    :max_seller_share => (10_000 * @top_seller_dry, @dry)
   }
 
   Reading { limit, allowed: try recipe.allowed(limit), amount, base }

@@ -1,4 +1,5 @@
 import ./market
+import ./offer { Offer }
 import ./samples { sample }
 
 // This is 60 t as delivered and 50 t dry, with 60% strong fiber, 2% contamination and 16.67% water.
@@ -52,4 +53,27 @@ test "limits that tie to a millionth are in the order of the options" {
     == [:min_dry, :max_dry]
   expect blend.tightest_first(Recipe { min_dry: 9_999.990, max_dry: 10_000 }).map(one => one.limit)
     == [:max_dry, :min_dry]
+}
+
+// Birch's lines are the first and the last, and every load weighs 20 t.
+fn from_two_sellers(loads: [Int]) -> Blend {
+  birch = Offer { ..sample(9, 900), seller: "Birch" }
+  Blend.of(market.convert([birch, sample(9, 900), birch]), loads)
+}
+
+test "a seller's lines count together, and may be right on the cap" {
+  blend = from_two_sellers([1, 2, 2])
+  expect blend.missed_limits(Recipe { min_dry: 1, max_seller_share: 60 }).is_empty()
+  expect blend.missed_limits(Recipe { min_dry: 1, max_seller_share: 59.99 }) == [:max_seller_share]
+}
+
+test "of sellers that tie, the top one is the first in the file, whichever lines are bought" {
+  expect from_two_sellers([0, 2, 2]).top_seller == "Birch"
+  expect from_two_sellers([0, 3, 2]).top_seller == "Ames"
+}
+
+test "the cap goes last among limits that tie" {
+  recipe = Recipe { min_dry: 80, max_moisture: 0, max_seller_share: 50 }
+  expect from_two_sellers([1, 2, 1]).tightest_first(recipe).map(reading => reading.limit)
+    == [:min_dry, :max_moisture, :max_seller_share]
 }

@@ -21,6 +21,7 @@ data Options {
   min_strong_fiber: Share?,        // as a share of the dry weight
   max_contamination: Share?,       // as a share of the dry weight
   max_moisture: Share?,            // as a share of the delivered weight
+  max_seller_share: Share?,        // as a share of the dry weight, from any one seller
   max_nodes: NodeCount = 100_000,  // cut the search short after this many branches
 }
   where max_dry_tonnes is not some(most) or dry_tonnes <= most,
@@ -34,7 +35,8 @@ Options is cli.Cli {
   max_dry_tonnes as "--max-dry-tonnes TONNES",
   min_strong_fiber as "--min-strong-fiber PERCENT",
   max_contamination as "--max-contamination PERCENT",
-  max_moisture as "--max-moisture PERCENT"
+  max_moisture as "--max-moisture PERCENT",
+  max_seller_share as "--max-seller-share PERCENT"
 }
 
 fn Options.recipe(self) -> Recipe {
@@ -44,6 +46,7 @@ fn Options.recipe(self) -> Recipe {
     min_strong_fiber: @min_strong_fiber,
     max_contamination: @max_contamination,
     max_moisture: @max_moisture,
+    max_seller_share: @max_seller_share,
   }
 }
 
@@ -61,6 +64,7 @@ spec fn asks_for(options: Options, recipe: Recipe) -> Bool {
     and recipe.min_strong_fiber == options.min_strong_fiber
     and recipe.max_contamination == options.max_contamination
     and recipe.max_moisture == options.max_moisture
+    and recipe.max_seller_share == options.max_seller_share
 }
 
 fn run(options: Options) -> Verdict {

@@ -60,6 +60,8 @@ test "bad input exits with 2, and says what's wrong" {
     ("offers.csv --dry-tonnes 0", "must be above 0"),
     ("offers.csv --dry-tonnes 2 --max-dry-tonnes 1", "is above --max-dry-tonnes"),
     ("offers.csv --dry-tonnes 1 --max-moisture 101", "must be from 0 to 100"),
+    ("offers.csv --dry-tonnes 1 --max-seller-share 100.01", "must be from 0 to 100"),
+    ("offers.csv --dry-tonnes 1 --max-seller-share 33.333", "--max-seller-share"),
     ("offers.csv --dry-tonnes 1 --max-nodes -1", "can't be negative"),
   )
 
@@ -234,4 +236,65 @@ test "a contract for more loads than are on offer is refused" {
   expect run_with("offers.csv --dry-tonnes 30") == 2
   expect Stdout.out.is_empty()
   expect Log.lines == ["wastepaper: offers.csv: contracted is above loads, on line 2"]
+}
+
+test "a seller's lines count together, and exactly on the cap meets it" {
+  list("""
+    seller,grade,loads,tonnes_per_load,price_per_load,moisture,strong_fiber,contamination
+    Ames,mixed paper,4,20,1000,10,40,3
+    Birch,old corrugated,4,20,2000,10,75,2
+    Ames,old newsprint,4,20,1100,10,30,1
+    """)
+  expect run_with("offers.csv --dry-tonnes 108 --max-seller-share 50") == 0
+  expect Stdout.out == """
+    This is the cheapest blend that meets the recipe.
+
+    Seller  Grade           Loads  Offered  Dry tonnes      Cost
+    Ames    mixed paper         3        4      54.000  3,000.00
+    Birch   old corrugated      3        4      54.000  6,000.00
+    Total                       6              108.000  9,000.00
+
+    New bill  9,000.00
+    Old bill  6,200.00  for a blend that misses the recipe on seller share
+
+    Tightest limits first        Recipe      Blend     Room
+    dry weight, at least      108.000 t  108.000 t  0.000 t
+    share from Ames, at most   50.000 %   50.000 %  0.000 %
+
+    """
+}
+
+test "contracts, minimum orders and the cap are kept together" {
+  list("""
+    seller,grade,loads,tonnes_per_load,price_per_load,moisture,strong_fiber,contamination,contracted,min_order
+    Ames Recycling,mixed paper,6,21.5,1290,14,34,4.8,1,2
+    Birch Street Depot,mixed paper,4,19.8,1310,10.5,41,3.1,,
+    County Transfer,old newsprint,4,22,1870,9,28,0.9,,2
+    Dunmore Fiber,old corrugated,6,20.4,2450,12,76,2.6,2,
+    Eastgate Markets,old corrugated,4,17.25,2190,8,79,1.4,,3
+    Dunmore Fiber,box cuttings,4,18.6,3160,7,88,0.3,,
+    """)
+  expect run_with("offers.csv --dry-tonnes 200 {quality} --max-seller-share 34") == 0
+  expect Stdout.out == """
+    This is the cheapest blend that meets the recipe.
+
+    Seller              Grade           Loads  Offered  Contracted  Min order  Dry tonnes       Cost
+    Ames Recycling      mixed paper         2        6           1          2      36.980   2,580.00
+    Birch Street Depot  mixed paper         3        4           0          0      53.163   3,930.00
+    Dunmore Fiber       old corrugated      2        6           2          0      35.904   4,900.00
+    Eastgate Markets    old corrugated      3        4           0          3      47.610   6,570.00
+    Dunmore Fiber       box cuttings        2        4           0          0      34.596   6,320.00
+    Total                                  12                                     208.253  24,300.00
+
+    New bill  24,300.00
+    Old bill  25,200.00  for a blend that misses the recipe on seller share, minimum orders
+
+    Tightest limits first                 Recipe      Blend     Room
+    share from Dunmore Fiber, at most   34.000 %   33.853 %  0.147 %
+    contamination, at most               2.500 %    2.462 %  0.038 %
+    strong fiber, at least              60.000 %   62.286 %  2.286 %
+    dry weight, at least               200.000 t  208.253 t  8.253 t
+    moisture, at most                   11.000 %   10.294 %  0.706 %
+
+    """
 }

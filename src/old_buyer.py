@@ -17,7 +17,7 @@ def old_offer(offer):
 
 
 def old_recipe(recipe):
-    """Leaves out the greatest dry weight, which the old module knows nothing about."""
+    """Leaves out the greatest dry weight and the cap, which the old module knows nothing about."""
     limits = {
         "min_strong_fiber": recipe.min_strong_fiber,
         "max_contamination": recipe.max_contamination,

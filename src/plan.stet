@@ -2,12 +2,14 @@
 part proofs/plan
 
 import ./blend { Blend, adds_up }
+import ./cap { Cap, is_under }
 import ./market { Lot }
 import ./offer { Offer }
 import ./problem { Problem, Row, exact_total, is_blend, total_of_mix, trunk_size }
 import ./recipe { Limit, Recipe }
 import ./rules { bill, is_valid }
 import ./search
+import ./sellers { Sellers }
 import ./terms { Terms, keeps }
 
 pub type Verdict =
@@ -70,12 +72,15 @@ fn as_problem(lots: [Lot], recipe: Recipe) -> Problem {
   claim result.offered == lots.map(lot => lot.offer.loads)
   claim every loads: List<Int> { is_blend(result, loads) == is_valid(lots, recipe, loads) }
 
-  rows = Limit.all.filter_map(limit => as_row(lots, limit, try recipe.allowed(limit)))
+  rows = Limit.all
+    .filter(limit => limit != :max_seller_share)
+    .filter_map(limit => as_row(lots, limit, try recipe.allowed(limit)))
   Problem {
     prices: lots.map(lot => lot.offer.price_per_load.units),
     offered: lots.map(lot => lot.offer.loads),
     terms: lots.map(lot => as_terms(lot.offer)),
     rows,
+    cap: recipe.max_seller_share.map(share => as_cap(lots, share.units)),
   }
 }
 
@@ -84,6 +89,18 @@ fn as_terms(offer: Offer) -> Terms {
   contracted = offer.contracted else 0
   min_order = offer.min_order else 0
   Terms { least: if contracted > 0 { max(contracted, min_order) } else { 0 }, min_order }
+}
+
+fn as_cap(lots: [Lot], share: Int) -> Cap {
+  claim result.per_load.size == lots.size
+  claim every loads: List<Int> {
+    if loads.size == lots.size {
+      is_under(result, loads) == rules.keeps_cap(lots, share, loads)
+    }
+  }
+
+  sellers = Sellers.named(lots.map(lot => lot.offer.seller))
+  Cap { share, per_load: lots.map(lot => lot.dry.units), sellers }
 }
 
 fn as_row(lots: [Lot], limit: Limit, allowed: Int) -> Row {
@@ -102,7 +119,7 @@ fn as_row(lots: [Lot], limit: Limit, allowed: Int) -> Row {
   least = match limit {
     :min_dry => allowed * 10_000
     :max_dry => -allowed * 10_000
-    :min_strong_fiber | :max_contamination | :max_moisture => 0
+    :min_strong_fiber | :max_contamination | :max_moisture | :max_seller_share => 0
   }
 
   Row { per_load: lots.map(lot => margin(lot, limit, allowed)), least }
@@ -120,5 +137,6 @@ fn margin(lot: Lot, limit: Limit, allowed: Int) -> Int {
     :min_strong_fiber => lot.dry.units * (offer.strong_fiber.units - allowed)
     :max_contamination => lot.dry.units * (allowed - offer.contamination.units)
     :max_moisture => offer.tonnes_per_load.units * (allowed - offer.moisture.units)
+    :max_seller_share => panic("the cap isn't a single row")
   }
 }

@@ -12,6 +12,7 @@ fn decided(offers: [Offer], recipe: Recipe, max_nodes: Int = 100_000) -> Verdict
 // the recipe.
 fn model_bill(offers: [Offer], recipe: Recipe, loads: [Int]) -> i128? {
   var bill: i128 = 0, wet: i128 = 0, water: i128 = 0, strong: i128 = 0, dirt: i128 = 0
+  var by_seller = Map<Text, i128>()
   for at, offer in offers {
     if not (0 <= loads[at] <= offer.loads) { return none }
     if loads[at] < (offer.contracted else 0) { return none }
@@ -21,6 +22,7 @@ fn model_bill(offers: [Offer], recipe: Recipe, loads: [Int]) -> i128? {
     bill += i128(loads[at]) * offer.price_per_load.units
     wet += weight
     water += its_water
+    by_seller.get_or_insert(offer.seller, 0) += weight - its_water
     strong += (weight - its_water) * offer.strong_fiber.units / 10_000
     dirt += (weight - its_water) * offer.contamination.units / 10_000
   }
@@ -31,6 +33,11 @@ fn model_bill(offers: [Offer], recipe: Recipe, loads: [Int]) -> i128? {
   if recipe.min_strong_fiber is some(least) and strong * 10_000 < dry * least.units { return none }
   if recipe.max_contamination is some(most) and dirt * 10_000 > dry * most.units { return none }
   if recipe.max_moisture is some(most) and water * 10_000 > wet * most.units { return none }
+  if recipe.max_seller_share is some(most)
+      and by_seller.values().any(own => own * 10_000 > dry * most.units) {
+    return none
+  }
+
   bill
 }
 
@@ -93,22 +100,28 @@ test "every verdict agrees with trying all the purchases" {
   expect blends >= 100
 }
 
-// Gives some of a market's lines a contract, a minimum order or both.
+// Shares a market's lines among three sellers, and gives some a contract, a minimum order or both.
 fn with_terms(offers: [Offer], seed: Int) -> List<Offer> {
   var rng = random.new(u64(seed) + 1)
   offers.map(offer => {
     contracted = if rng.below(4) == 0 { rng.below(offer.loads + 1) } else { 0 }
     min_order = rng.below(offer.loads + if contracted > 0 { 1 } else { 2 })
-    Offer { ..offer, contracted, min_order }
+    Offer { ..offer, seller: "S{rng.below(3)}", contracted, min_order }
   })
 }
 
 test "so does every verdict on our terms with the sellers" {
   set_time_limit(120s)
   var blends = 0
-  for seed in 0..400 {
-    (plain, recipe) = small_market(seed)
+  is_capped = each(false, true)
+  for seed in 0..1_000 {
+    (plain, uncapped) = small_market(seed)
     offers = with_terms(plain, seed)
+    var recipe = copy uncapped
+    if is_capped {
+      recipe.max_seller_share = Percent([40, 50, 60, 75, 100][seed % 5])
+    }
+
     verdict = check_against_model(offers, recipe, 100_000)
     expect verdict is :cheapest(_) | :impossible
     if verdict is :cheapest(_) { blends += 1 }
@@ -267,7 +280,21 @@ test "a minimum order is met, or else the line is left alone" {
   expect decided(offers, recipe) is :cheapest(blend) and blend.loads == loads
 }
 
-test "an old blend that breaks a minimum order isn't fallen back on" {
+test "a cap that the sellers can't meet between them leaves no blend" {
+  offers = List.filled_by(300, at => Offer { ..sample(9, Money(900 + at)), seller: "S{at}" })
+  share = each(Percent(0), 0.33)
+  expect decided(offers, Recipe { min_dry: 40, max_seller_share: share }, 1) is :impossible
+}
+
+test "we buy more than we need, if that's what brings a contract under the cap" {
+  offers = [sample(3, 1000, contracted: 3), Offer { ..sample(9, 2000), seller: "Birch" }]
+  expect decided(offers, Recipe { min_dry: 20, max_seller_share: 50 }) is :cheapest(blend)
+    and blend.loads == [3, 3]
+}
+
+test "an old blend that breaks a minimum order or the cap isn't fallen back on" {
+  expect decided([sample(5, 1000)], Recipe { min_dry: 40, max_seller_share: 99.99 }, 0)
+    is :undecided
   expect decided([sample(5, 1000, min_order: 3)], Recipe { min_dry: 40 }, 0) is :undecided
 }
 

@@ -10,6 +10,7 @@ pub data Recipe {
   min_strong_fiber: Share? = none,
   max_contamination: Share? = none,
   max_moisture: Share? = none,
+  max_seller_share: Share? = none,  // of the dry weight, from any one seller
 }
 
 pub table Limit     | is_minimum: Bool | subject: Str {
@@ -18,6 +19,7 @@ pub table Limit     | is_minimum: Bool | subject: Str {
   min_strong_fiber  | true             | "strong fiber"
   max_contamination | false            | "contamination"
   max_moisture      | false            | "moisture"
+  max_seller_share  | false            | "seller share"
 }
 
 // Returns a limit's value, in kilograms or in hundredths of a percent, or none if it isn't set.
@@ -28,5 +30,6 @@ pub fn Recipe.allowed(self, limit: Limit) -> Int? {
     :min_strong_fiber => @min_strong_fiber?.units
     :max_contamination => @max_contamination?.units
     :max_moisture => @max_moisture?.units
+    :max_seller_share => @max_seller_share?.units
   }
 }

@@ -175,26 +175,37 @@ fn limits(recipe: Recipe, blend: Blend) -> Text {
     }
   }
 
-  lay_out(limit_rows(blend.tightest_first(recipe)), [:left, :right, :right, :right])
+  lay_out(limit_rows(blend.tightest_first(recipe), blend.top_seller), [
+    :left,
+    :right,
+    :right,
+    :right,
+  ])
 }
 
-fn limit_rows(readings: [Reading]) -> List<List<Text>> {
+fn limit_rows(readings: [Reading], top_seller: Str) -> List<List<Text>> {
   claim if every reading in readings { reading.exact().is_met() } {
-    result == wording.limit_rows(readings.map(reading => reading.exact()))
+    result == wording.limit_rows(readings.map(reading => reading.exact()), top_seller)
   }
 
   heading: List<Text> = ["Tightest limits first", "Recipe", "Blend", "Room"]
-  [heading] + readings.map(limit_row)
+  [heading] + readings.map(reading => limit_row(reading, top_seller))
 }
 
 // Each figure has three places, which is at least as many as its limit has. So rounding never
 // takes it past the limit.
-fn limit_row(reading: Reading) -> List<Text> {
-  claim if reading.exact().is_met() { result == wording.limit_row(reading.exact()) }
+fn limit_row(reading: Reading, top_seller: Str) -> List<Text> {
+  claim if reading.exact().is_met() { result == wording.limit_row(reading.exact(), top_seller) }
 
   (unit, thousandths) = unit_of(reading.limit)
   allowed = i128(reading.allowed) * thousandths
   actual = rounded(reading.amount * thousandths, reading.base)
+  subject = if reading.limit is :max_seller_share {
+    "share from {top_seller}"
+  } else {
+    Text(reading.limit.subject)
+  }
+
   side = if reading.limit.is_minimum { "at least" } else { "at most" }
   room = (actual - allowed).abs()
   prove if reading.exact().is_met() {
@@ -204,7 +215,7 @@ fn limit_row(reading: Reading) -> List<Text> {
   }
 
   [
-    "{reading.limit.subject}, {side}",
+    "{subject}, {side}",
     "{decimal(allowed, 3)} {unit}",
     "{decimal(actual, 3)} {unit}",
     "{decimal(room, 3)} {unit}",
@@ -213,8 +224,8 @@ fn limit_row(reading: Reading) -> List<Text> {
 
 // The unit that a limit is shown in, and how many thousandths of it are in one of a Reading's.
 table unit_of(limit: Limit) -> (Str, Int) {
-  :min_dry or :max_dry                                     => ("t", 1)
-  :min_strong_fiber or :max_contamination or :max_moisture => ("%", 10)
+  :min_dry or :max_dry => ("t", 1)
+  :min_strong_fiber or :max_contamination or :max_moisture or :max_seller_share => ("%", 10)
 }
 
 fn rounded(amount: i128, base: i128) -> i128 {

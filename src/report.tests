@@ -1,5 +1,5 @@
 import ./market
-import ./offer { Offer }
+import ./offer { Offer, Share }
 import ./samples { sample }
 
 test decimal {
@@ -75,16 +75,29 @@ test "nor against one that breaks a minimum order, which is listed after the lim
   expect misses(Recipe { min_dry: 41 }, old_blend) == ["dry weight", "minimum orders"]
 }
 
+test "the cap's row names the seller that supplies the most" {
+  expect limits(Recipe { min_dry: 50, max_seller_share: 75 }, Blend.of(lots(), [1, 0, 2])) == """
+    Tightest limits first        Recipe     Blend     Room
+    share from Birch, at most  75.000 %  72.727 %  2.273 %
+    dry weight, at least       50.000 t  55.000 t  5.000 t
+
+    """
+}
+
 test "a search that's cut short says how much more could be saved" {
   expect headline(:best_so_far(Blend.of(lots(), [2, 0, 1]), 390_000))
     .contains("at most 100.50 more")
 }
 
 test "a figure just inside its limit is rounded onto it, and never past it" {
-  expect limit_row(Reading { limit: :max_contamination, allowed: 250, amount: 24_996, base: 100 })
-    == ["contamination, at most", "2.500 %", "2.500 %", "0.000 %"]
-  expect limit_row(Reading { limit: :min_dry, allowed: 1_000, amount: 10_004_999, base: 10_000 })
-    == ["dry weight, at least", "1.000 t", "1.000 t", "0.000 t"]
+  expect limit_row(
+    Reading { limit: :max_contamination, allowed: 250, amount: 24_996, base: 100 },
+    "",
+  ) == ["contamination, at most", "2.500 %", "2.500 %", "0.000 %"]
+  expect limit_row(
+    Reading { limit: :min_dry, allowed: 1_000, amount: 10_004_999, base: 10_000 },
+    "",
+  ) == ["dry weight, at least", "1.000 t", "1.000 t", "0.000 t"]
 }
 
 test "a report with no blend has just the verdict and the old bill" {
@@ -107,7 +120,8 @@ test "a report with no blend has just the verdict and the old bill" {
 test "a seller's name can't add a line to the report, or move the cursor" {
   forged = market.convert([Offer { ..sample(1, 900), seller: "Ames\nNew bill  1.00\u{1b}[A" }])
   blend = Blend.of(forged, [1])
-  text = render(forged, Recipe { min_dry: 20 }, blend, :cheapest(blend))
+  recipe = Recipe { min_dry: 20, max_seller_share: each(none, some(Share(100))) }
+  text = render(forged, recipe, blend, :cheapest(blend))
   expect text.lines().filter(line => line.starts_with("New bill")) == ["New bill  900.00"]
   expect not text.contains("\u{1b}")
 }

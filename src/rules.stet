@@ -39,6 +39,22 @@ pub spec fn meets_limits(lots: [Lot], recipe: Recipe, loads: [Int]) -> Bool {
     and (recipe.min_strong_fiber is not some(least) or strong_fiber >= least.units * dry)
     and (recipe.max_contamination is not some(most) or contamination <= most.units * dry)
     and (recipe.max_moisture is not some(most) or water <= most.units * delivered)
+    and (recipe.max_seller_share is not some(most) or keeps_cap(lots, most.units, loads))
+}
+
+pub spec fn keeps_cap(lots: [Lot], share: Int, loads: [Int]) -> Bool {
+  every lot in lots {
+    dry_from(lot.offer.seller, lots, loads) * 10_000
+      <= share * exact_total(dry_weights(lots), loads)
+  }
+}
+
+// The dry weight that's bought from all of the lines with exactly this seller.
+pub spec fn dry_from(seller: [u8], lots: [Lot], loads: [Int]) -> Int {
+  exact_total(
+    lots.map(lot => if lot.offer.seller == seller { dry_weight(lot.offer) } else { 0 }),
+    loads,
+  )
 }
 
 pub spec fn is_valid(lots: [Lot], recipe: Recipe, loads: [Int]) -> Bool {

@@ -22,9 +22,26 @@ pub spec fn standing(lots: [Lot], recipe: Recipe, loads: [Int], limit: Limit) ->
     :min_strong_fiber => (recipe.min_strong_fiber?.units, strong_fiber, dry)
     :max_contamination => (recipe.max_contamination?.units, contamination, dry)
     :max_moisture => (recipe.max_moisture?.units, water, delivered)
+    :max_seller_share =>
+      (recipe.max_seller_share?.units, 10_000 * most_from_one_seller(lots, loads), dry)
   }
 
   Standing { limit, allowed: try allowed, amount, base }
+}
+
+// For each line, the dry weight that its seller supplies on all lines.
+pub spec fn supplied_by_sellers(lots: [Lot], loads: [Int]) -> [Int] {
+  lots.map(lot => rules.dry_from(lot.offer.seller, lots, loads))
+}
+
+pub spec fn most_from_one_seller(lots: [Lot], loads: [Int]) -> Int {
+  supplied_by_sellers(lots, loads).max() else 0
+}
+
+// The seller that supplies the most. Of those that tie, it's the first in the file.
+pub spec fn top_seller(lots: [Lot], loads: [Int]) -> [u8] {
+  at = supplied_by_sellers(lots, loads).find(most_from_one_seller(lots, loads)) else return []
+  lots[at].offer.seller
 }
 
 pub spec fn Standing.is_minimum(self) -> Bool { @limit is :min_dry | :min_strong_fiber }

@@ -7,7 +7,7 @@ import ./plan { Verdict }
 import ./problem { exact_total }
 import ./recipe { Limit, Recipe }
 import ./rules
-import ./standing { Standing, is_ranking, missed }
+import ./standing { Standing, is_ranking, missed, top_seller }
 
 pub type Row = List<List<u8>>
 
@@ -50,15 +50,17 @@ pub proof fn rounding_is_harmless(one: Standing) {
     <= one.base
 }
 
-pub spec fn limit_row(one: Standing) -> Row {
-  (name, unit) = match one.limit {
-    :min_dry => ("dry weight, at least", " t")
-    :max_dry => ("dry weight, at most", " t")
-    :min_strong_fiber => ("strong fiber, at least", " %")
-    :max_contamination => ("contamination, at most", " %")
-    :max_moisture => ("moisture, at most", " %")
+pub spec fn limit_row(one: Standing, seller: [u8]) -> Row {
+  name: List<u8> = match one.limit {
+    :min_dry => "dry weight, at least"
+    :max_dry => "dry weight, at most"
+    :min_strong_fiber => "strong fiber, at least"
+    :max_contamination => "contamination, at most"
+    :max_moisture => "moisture, at most"
+    :max_seller_share => "share from " + seller + ", at most"
   }
 
+  unit = if one.limit is :min_dry | :max_dry { " t" } else { " %" }
   shown = figures(one)
   [
     name,
@@ -68,14 +70,15 @@ pub spec fn limit_row(one: Standing) -> Row {
   ]
 }
 
-pub spec fn limit_rows(ranked: [Standing]) -> List<Row> {
+pub spec fn limit_rows(ranked: [Standing], seller: [u8]) -> List<Row> {
   heading: Row = ["Tightest limits first", "Recipe", "Blend", "Room"]
-  [heading] + ranked.map(limit_row)
+  [heading] + ranked.map(one => limit_row(one, seller))
 }
 
 pub spec fn shows_limits(text: [u8], lots: [Lot], recipe: Recipe, loads: [Int]) -> Bool {
   any ranked: List<Standing> {
-    is_ranking(lots, recipe, loads, ranked) and is_table(text, limit_rows(ranked))
+    is_ranking(lots, recipe, loads, ranked)
+      and is_table(text, limit_rows(ranked, top_seller(lots, loads)))
   }
 }
 
@@ -153,6 +156,7 @@ spec fn subject(limit: Limit) -> List<u8> {
     :min_strong_fiber => "strong fiber"
     :max_contamination => "contamination"
     :max_moisture => "moisture"
+    :max_seller_share => "seller share"
   }
 }
 

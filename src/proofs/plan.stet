@@ -11,6 +11,7 @@ spec fn exact_margin(lot: Lot, limit: Limit, allowed: Int) -> Int {
     :min_strong_fiber => dry * offer.strong_fiber.units - allowed * dry
     :max_contamination => allowed * dry - dry * offer.contamination.units
     :max_moisture => allowed * delivered - delivered * offer.moisture.units
+    :max_seller_share => 0  // The cap isn't a single row.
   }
 }
 
@@ -24,6 +25,7 @@ spec fn total_margin(lots: [Lot], limit: Limit, allowed: Int, loads: [Int]) -> I
     :min_strong_fiber => exact_total(rules.strong_fiber_weights(lots), loads) - allowed * dry
     :max_contamination => allowed * dry - exact_total(rules.contamination_weights(lots), loads)
     :max_moisture => allowed * delivered - exact_total(rules.water_weights(lots), loads)
+    :max_seller_share => 0
   }
 }
 
@@ -32,7 +34,7 @@ spec fn meets_limit(lots: [Lot], limit: Limit, allowed: Int, loads: [Int]) -> Bo
   match limit {
     :min_dry => room >= allowed * 10_000
     :max_dry => room >= -allowed * 10_000
-    :min_strong_fiber | :max_contamination | :max_moisture => room >= 0
+    :min_strong_fiber | :max_contamination | :max_moisture | :max_seller_share => room >= 0
   }
 }
 
@@ -53,5 +55,6 @@ proof fn total_of_margins(lots: [Lot], limit: Limit, allowed: Int, margins: [Int
     :min_strong_fiber => total_of_mix(margins, 1, strong_fiber, -allowed, dry, loads, size)
     :max_contamination => total_of_mix(margins, -1, contamination, allowed, dry, loads, size)
     :max_moisture => total_of_mix(margins, -1, water, allowed, delivered, loads, size)
+    :max_seller_share => total_of_mix(margins, 0, dry, 0, dry, loads, size)
   }
 }
