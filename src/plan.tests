@@ -231,6 +231,42 @@ test "a search that's cut short comes within one load's price, however close the
   expect cut_short >= 15
 }
 
+// Sixty offers from twenty sellers, with some contracts and many minimum orders.
+fn market_with_terms(seed: Int) -> List<Offer> {
+  var rng = random.new(u64(seed))
+  List.filled_by(60, at => {
+    (loads, strong) = (3 + rng.below(10), 30 + rng.below(60))
+    one = sample(
+      loads,
+      Money(25 * strong + rng.below(600)),
+      tonnes: Tonnes.units(16_000 + rng.below(6_000)),
+      moisture: Percent(6 + rng.below(8)),
+      strong: Percent(strong),
+      contamination: Percent(rng.below(5)),
+      contracted: if rng.below(8) == 0 { 1 } else { 0 },
+      min_order: rng.below(4),
+    )
+    Offer { ..one, seller: "S{at % 20}" }
+  })
+}
+
+test "a cap that most of the sellers are on still gets a blend within 3% of the bound" {
+  set_time_limit(120s)
+  for seed in 0..12 {
+    cap = Percent(6 + seed % 3)
+    recipe = Recipe {
+      min_dry: 1_200,
+      min_strong_fiber: 60,
+      max_contamination: 2.5,
+      max_seller_share: cap,
+    }
+
+    verdict = decided(market_with_terms(seed), recipe, 3_000)
+    expect verdict is :cheapest(_) | :best_so_far(_, _)
+    if verdict is :best_so_far(blend, floor) { expect 100 * (blend.cents - floor) < 3 * floor }
+  }
+}
+
 const example: [u8] = embed "../examples/offers.csv"
 
 test "a list whose weights differ a little from day to day still gets a good blend" {

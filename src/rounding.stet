@@ -10,7 +10,8 @@ const tolerance = 1e-6
 // A dive chooses afresh up to this many of the blend's whole loads.
 const max_freed = 8
 
-// A step settles about one load. This only stops a dive that wanders.
+// A step settles about one load. This only stops a dive that wanders. Each seller on the cap has
+// a part load, so a wary dive gets this many more for each that it starts with.
 const max_steps = 30
 
 pub fn is_whole(taken: F64) -> Bool { (taken - taken.round()).abs() < tolerance }
@@ -31,29 +32,59 @@ pub fn nearest(loads: [F64]) -> List<Int> {
 
 // Keeps most of a fractional blend's whole loads, and then rounds one part load at a time, with the
 // rest solved again to make up for it. Each seed goes its own way. Returns none at a dead end.
-pub fn dive(problem: Problem, simplex: Simplex, take start: Solution, seed: u64) -> List<Int>? {
+pub fn dive(
+  problem: Problem,
+  simplex: Simplex,
+  take start: Solution,
+  seed: u64,
+  to_beat: i128?,
+) -> List<Int>? {
   var rng = random.new(seed), solution = start
   var region = keeping_most(problem, try solution.loads, edit rng)
-  for _ in 0..max_steps {
+
+  // Rounding up usually costs little. But it can bring in a whole minimum order, or put a seller
+  // over the cap so that far more has to be bought from the others.
+  is_wary = problem.cap is not none or problem.terms.any(terms => terms.have_gap())
+  part_loads = unsettled(problem, try solution.loads).size
+  for _ in 0..max_steps * if is_wary { 1 + part_loads } else { 1 } {
     loads = try solution.loads
-    unsettled = offers_where(problem, at => not is_settled(problem.terms[at], loads[at]))
-    offer = rng.choice(unsettled) else return nearest(loads)
+    offer = rng.choice(unsettled(problem, loads)) else return nearest(loads)
     terms = problem.terms[offer]
     Range { low, high } = region.loads[offer]
     if low == high { return none }
 
-    // The part load goes up, or else down if that leaves no blend.
+    // The part load goes up, or else down if that leaves no blend. A wary dive goes the cheaper
+    // way.
     below = loads[offer].floor().to_int_clamped(low, high - 1)
+    up = terms.narrow(Range { low: below + 1, high })
     basis = solution.basis
-    region.loads[offer] = terms.narrow(Range { low: below + 1, high })
+    region.loads[offer] = up
     solution = simplex.solve(region, basis)
-    if solution.loads is none {
-      region.loads[offer] = terms.narrow(Range { low, high: below })
-      solution = simplex.solve(region, basis)
+    if solution.loads is not none and not is_wary { continue }
+
+    region.loads[offer] = terms.narrow(Range { low, high: below })
+    down = simplex.solve(region, basis)
+    if cost(problem, down) < cost(problem, solution) {
+      solution = down
+    } else {
+      region.loads[offer] = up
     }
+
+    if is_wary and to_beat is some(bill) and cost(problem, solution) >= F64(bill) { return none }
   }
 
   none
+}
+
+fn unsettled(problem: Problem, loads: [F64]) -> List<Int> {
+  offers_where(problem, offer => not is_settled(problem.terms[offer], loads[offer]))
+}
+
+fn cost(problem: Problem, solution: Solution) -> F64 {
+  loads = solution.loads else return F64.infinity()
+  var sum = 0.0
+  for offer, taken in loads { sum += taken * F64(problem.prices[offer]) }
+  sum
 }
 
 // Returns the purchases that have all but a few of a fractional blend's whole loads.

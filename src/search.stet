@@ -115,7 +115,8 @@ pub fn cheapest(problem: Problem, start: [Int], max_nodes: Int) -> Outcome {
     if nodes >= max_nodes { return Outcome { best, unsearched: node.floor, nodes } }
     nodes += 1
     if nodes % branches_per_dive == 0
-        and dive_from(problem, simplex, successions, node, seed: u64(nodes)) is some(loads) {
+        and dive_from(problem, simplex, successions, node, seed: u64(nodes), to_beat: best?.bill)
+          is some(loads) {
       consider(problem, edit best, loads)
     }
 
@@ -233,11 +234,12 @@ fn dive_from(
   successions: [Succession],
   node: Node,
   seed: u64,
+  to_beat: i128?,
 ) -> List<Int>? {
   proved require are_preferences(problem, successions)
 
   region = alike.narrow(problem, successions, problem.narrow(problem.region(node.branch)))
-  rounding.dive(problem, simplex, simplex.solve(region, node.basis), seed)
+  rounding.dive(problem, simplex, simplex.solve(region, node.basis), seed, to_beat)
 }
 
 // Returns none if the region has just one purchase.
