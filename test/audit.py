@@ -10,7 +10,7 @@ import os
 import re
 import subprocess
 import sys
-from collections import namedtuple
+from collections import Counter, namedtuple
 from decimal import Decimal
 from fractions import Fraction
 from pathlib import Path
@@ -19,7 +19,11 @@ sys.path.insert(0, str(Path(__file__).resolve().parent.parent / "legacy"))
 import wastepaper
 
 # An offer's figures are text, as they are in the file. A recipe maps each option's name to its text.
-Offer = namedtuple("Offer", "loads tonnes_per_load price_per_load moisture strong_fiber contamination")
+Offer = namedtuple(
+    "Offer",
+    "loads tonnes_per_load price_per_load moisture strong_fiber contamination contracted min_order seller",
+    defaults=["", "", "Ames"],
+)
 
 LIMITS = {
     "dry-tonnes": ("dry weight", "at least", "t"),
@@ -27,6 +31,7 @@ LIMITS = {
     "min-strong-fiber": ("strong fiber", "at least", "%"),
     "max-contamination": ("contamination", "at most", "%"),
     "max-moisture": ("moisture", "at most", "%"),
+    "max-seller-share": ("seller share", "at most", "%"),
 }
 CHEAPEST = "This is the cheapest blend that meets the recipe."
 CUT_SHORT = (
@@ -44,15 +49,23 @@ NO_BLEND = {
 Result = namedtuple("Result", "exit_code bill gap old_bill")
 
 
+def terms(offer):
+    return int(offer.contracted or 0), int(offer.min_order or 0)
+
+
 class Blend:
     def __init__(self, offers, loads):
         self.bill = self.dry = wet = strong = dirt = Fraction(0)
+        self.by_seller, self.keeps_min_orders = Counter(), True
         for offer, bought in zip(offers, loads, strict=True):
-            offered, tonnes, price, moisture, its_strong, its_dirt = map(Fraction, offer)
-            assert 0 <= bought <= offered
+            offered, tonnes, price, moisture, its_strong, its_dirt = map(Fraction, offer[:6])
+            contracted, min_order = terms(offer)
+            assert contracted <= bought <= offered
+            self.keeps_min_orders &= not 0 < bought < min_order
             its_dry = bought * tonnes * (1 - moisture / 100)
             self.bill += bought * price
             self.dry += its_dry
+            self.by_seller[offer.seller] += its_dry
             wet += bought * tonnes
             strong += its_dry * its_strong
             dirt += its_dry * its_dirt
@@ -63,6 +76,7 @@ class Blend:
             self.figures["strong fiber"] = strong / self.dry
             self.figures["contamination"] = dirt / self.dry
             self.figures["moisture"] = 100 * (wet - self.dry) / wet
+            self.figures["seller share"] = 100 * max(self.by_seller.values()) / self.dry
 
     def rooms(self, recipe):
         rooms = {}
@@ -73,7 +87,8 @@ class Blend:
         return rooms
 
     def misses(self, recipe):
-        return [LIMITS[option][0] for option, room in self.rooms(recipe).items() if room < 0]
+        limits = [LIMITS[option][0] for option, room in self.rooms(recipe).items() if room < 0]
+        return limits if self.keeps_min_orders else [*limits, "minimum orders"]
 
 
 def number(text):
@@ -90,20 +105,20 @@ def cells(table):
 
 
 def old_blend(offers, recipe):
-    quality = {
-        option.replace("-", "_"): Decimal(limit) for option, limit in recipe.items() if "tonnes" not in option
-    }
-    old_offers = [wastepaper.Offer(int(offer.loads), *map(Decimal, offer[1:])) for offer in offers]
+    known = ["min-strong-fiber", "max-contamination", "max-moisture"]
+    quality = {option.replace("-", "_"): Decimal(recipe[option]) for option in known if option in recipe}
+    old_offers = [wastepaper.Offer(int(offer.loads), *map(Decimal, offer[1:6]), terms(offer)[0]) for offer in offers]
     return Blend(offers, wastepaper.buy(old_offers, wastepaper.Recipe(Decimal(recipe["dry-tonnes"]), **quality)))
 
 
 def purchase_rows(offers, loads, blend):
-    rows = [["Seller", "Grade", "Loads", "Offered", "Dry tonnes", "Cost"]]
+    has_terms = any(any(terms(offer)) for offer in offers)
+    rows = [["Seller", "Grade", "Loads", "Offered", *(["Contracted", "Min order"] if has_terms else []), "Dry tonnes", "Cost"]]
     for index, (offer, bought) in enumerate(zip(offers, loads)):
         if bought:
             part = Blend([offer], [bought])
-            counts = [f"{bought:,}", f"{int(offer.loads):,}"]
-            rows.append([f"S{index}", "paper", *counts, shown(part.dry, 3), shown(part.bill, 2)])
+            counts = [f"{count:,}" for count in (bought, int(offer.loads), *(terms(offer) if has_terms else []))]
+            rows.append([offer.seller, f"G{index}", *counts, shown(part.dry, 3), shown(part.bill, 2)])
     return rows + [["Total", f"{sum(loads):,}", shown(blend.dry, 3), shown(blend.bill, 2)]]
 
 
@@ -120,6 +135,8 @@ def limit_rows(recipe, blend):
         subject, side, unit = LIMITS[option]
         allowed, actual = Fraction(recipe[option]), number(shown(blend.figures[subject], 3))
         figures = [f"{shown(figure, 3)} {unit}" for figure in (allowed, actual, abs(actual - allowed))]
+        if option == "max-seller-share":
+            subject = f"share from {max(blend.by_seller, key=blend.by_seller.get)}"
         rows.append([f"{subject}, {side}", *figures])
     return rows
 
@@ -127,10 +144,10 @@ def limit_rows(recipe, blend):
 def run_program(offers, recipe, max_nodes):
     # The columns aren't in the README's order, and one of them is to be ignored.
     with open("offers.csv", "w", newline="") as file:
-        writer = csv.DictWriter(file, sorted(["seller", "grade", "note", *Offer._fields]))
+        writer = csv.DictWriter(file, sorted(["grade", "note", *Offer._fields]))
         writer.writeheader()
         for index, offer in enumerate(offers):
-            writer.writerow({"seller": f"S{index}", "grade": "paper", "note": "1", **offer._asdict()})
+            writer.writerow({"grade": f"G{index}", "note": "1", **offer._asdict()})
     options = [word for option, limit in recipe.items() for word in (f"--{option}", limit)]
     command = [os.environ["PROGRAM"], "offers.csv", "--max-nodes", str(max_nodes), *options]
     done = subprocess.run(command, capture_output=True, text=True)
@@ -154,8 +171,8 @@ def audit(offers, recipe, max_nodes):
         return Result(exit_code, None, None, None)
 
     loads = [0] * len(offers)
-    for seller, _, bought, *_ in cells(tables[0])[1:-1]:
-        loads[int(seller[1:])] = int(number(bought))
+    for _, grade, bought, *_ in cells(tables[0])[1:-1]:
+        loads[int(grade[1:])] = int(number(bought))
     blend = Blend(offers, loads)
     assert not blend.misses(recipe), report
 

@@ -18,7 +18,7 @@ def ordinary_offer():
 
 
 def largest_offer():
-    return Offer("1000000", "1000", str(10**9 - rng.randrange(10**8)), *ordinary_offer()[3:])
+    return Offer("1000000", "1000", str(10**9 - rng.randrange(10**8)), *ordinary_offer()[3:6])
 
 
 def offers_of_few_kinds(count, kind_count):
@@ -29,9 +29,26 @@ def offers_of_few_kinds(count, kind_count):
     ]
 
 
+def with_terms(offers, sellers):
+    def line(index, offer):
+        loads = int(offer.loads)
+        contracted = rng.randint(1, min(loads, 3)) if rng.random() < 0.1 else ""
+        min_order = rng.randint(0, loads) if rng.random() < 0.5 else ""
+        return offer._replace(contracted=str(contracted), min_order=str(min_order), seller=f"S{index % sellers}")
+
+    return [line(index, offer) for index, offer in enumerate(offers)]
+
+
+QUALITY = {"min-strong-fiber": "65", "max-contamination": "2.2", "max-moisture": "11"}
+
+
+def run_capped(offers, dry_tonnes, cap, max_nodes):
+    result = audit(offers, {"dry-tonnes": str(dry_tonnes), "max-seller-share": cap, **QUALITY}, max_nodes)
+    assert result.exit_code == 0 and (result.gap is None or result.gap < result.bill / 100), result
+
+
 def run(offers, dry_tonnes, max_nodes):
-    quality = {"min-strong-fiber": "65", "max-contamination": "2.2", "max-moisture": "11"}
-    result = audit(offers, {"dry-tonnes": str(dry_tonnes), **quality}, max_nodes)
+    result = audit(offers, {"dry-tonnes": str(dry_tonnes), **QUALITY}, max_nodes)
     assert result.bill <= result.old_bill
 
     # Where the search is cut short, it has to have come within a thousandth of its bound.
@@ -44,3 +61,7 @@ assert run([ordinary_offer() for _ in range(10_000)], 100_000, 1_000).gap is not
 run([largest_offer() for _ in range(1_000)], 10**9, 1_000)
 run(offers_of_few_kinds(1_000, 30), 20_000, 10_000)
 assert run(offers_of_few_kinds(1_000, 10), 20_000, 100_000).gap is None
+
+run_capped(with_terms([ordinary_offer() for _ in range(60)], 20), 1_500, "10", 100_000)
+run_capped(with_terms([ordinary_offer() for _ in range(10_000)], 2_000), 100_000, "1", 300)
+run_capped(with_terms([largest_offer() for _ in range(1_000)], 100), 10**9, "5", 1_000)

@@ -11,7 +11,7 @@ from collections import Counter
 from fractions import Fraction
 
 sys.dont_write_bytecode = True
-from audit import Blend, Offer, audit, shown
+from audit import Blend, Offer, audit, shown, terms
 
 markets, seed = map(int, sys.argv[1:] or [120, 1])
 rng = random.Random(seed)
@@ -36,9 +36,21 @@ def any_offer():
     )
 
 
-def any_recipe(offers):
+def with_terms(offer):
+    loads = int(offer.loads)
+    contracted = rng.choice([0, 0, rng.randint(0, loads)])
+    min_order = rng.choice([0, rng.randint(0, loads + (not contracted))])
+    seller = rng.choice(["Ames", "ames", "Birch Street"])
+    return offer._replace(contracted=str(contracted or ""), min_order=str(min_order), seller=seller)
+
+
+def choices(offer):
+    return range(terms(offer)[0], int(offer.loads) + 1)
+
+
+def any_recipe(offers, may_cap):
     """Sets the limits around some purchase's figures, so that they're often only just met or missed."""
-    figures = Blend(offers, [rng.randint(0, int(offer.loads)) for offer in offers]).figures
+    figures = Blend(offers, [rng.choice(choices(offer)) for offer in offers]).figures
 
     def near(subject, slack, places, least, most):
         limit = figures.get(subject, 0) + rng.choice([0, slack, slack * rng.random()])
@@ -51,19 +63,23 @@ def any_recipe(offers):
         "max-contamination": near("contamination", 1, 2, 0, 100),
         "max-moisture": near("moisture", 3, 2, 0, 100),
     }
+    if may_cap:
+        optional["max-seller-share"] = near("seller share", 15, 2, 0, 100)
     return {"dry-tonnes": least_dry, **{name: limit for name, limit in optional.items() if rng.random() < 0.6}}
 
 
 def least_bill(offers, recipe):
-    purchases = itertools.product(*(range(int(offer.loads) + 1) for offer in offers))
+    purchases = itertools.product(*map(choices, offers))
     blends = (Blend(offers, loads) for loads in purchases)
     return min((blend.bill for blend in blends if not blend.misses(recipe)), default=None)
 
 
 verdicts = Counter()
-for _ in range(markets):
+for has_terms in [False] * markets + [True] * markets:
     offers = [any_offer() for _ in range(rng.randrange(6))]
-    recipe = any_recipe(offers)
+    if has_terms:
+        offers = list(map(with_terms, offers))
+    recipe = any_recipe(offers, may_cap=has_terms)
     max_nodes = rng.choice([0, 1, 2, 100_000, 100_000])
     try:
         result, least = audit(offers, recipe, max_nodes), least_bill(offers, recipe)
@@ -76,6 +92,6 @@ for _ in range(markets):
     except Exception:
         print(offers, recipe, max_nodes, file=sys.stderr)
         raise
-    verdicts[result.exit_code, is_settled] += 1
+    verdicts[has_terms, result.exit_code, is_settled] += 1
 
-assert len(verdicts) == 4 and min(verdicts.values()) >= 5, verdicts
+assert len(verdicts) == 8 and min(verdicts.values()) >= 5, verdicts
