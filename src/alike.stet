@@ -2,8 +2,7 @@
 //
 // Such loads can stand in for each other, so one blend can be bought in a great many ways, and a
 // search would go through them all. It only needs the way that takes the cheapest loads first.
-// That leaves out an offer with a gap below its minimum order, whose loads can't move one at a
-// time.
+// That leaves out an offer with a gap below its minimum order, whose loads can't move singly.
 part proofs/alike
 
 import ./problem {
@@ -19,10 +18,6 @@ fn for_cap(problem: Problem, offer: Int) -> (Int, Int)? {
   (cap.sellers.of_offer[offer], cap.per_load[offer])
 }
 
-fn kind_of(problem: Problem, offer: Int) -> Kind {
-  Kind { in_rows: problem.rows.map(row => row.per_load[offer]), for_cap: for_cap(problem, offer) }
-}
-
 // Whether two offers' loads are alike, and the first is cheaper, or as cheap and listed earlier.
 spec fn is_preferred(problem: Problem, first: Int, second: Int) -> Bool {
   0 <= first < problem.prices.size
@@ -35,8 +30,7 @@ spec fn is_preferred(problem: Problem, first: Int, second: Int) -> Bool {
       or (problem.prices[first] == problem.prices[second] and first < second))
 }
 
-// A blend that takes only the least from an offer until those that are preferred to it are sold
-// out.
+// A blend that takes only the least from an offer until those preferred to it are sold out.
 pub spec fn is_orderly(problem: Problem, loads: [Int]) -> Bool {
   is_blend(problem, loads) and every first in 0..loads.size {
     every second in 0..loads.size {
@@ -62,14 +56,25 @@ pub fn successions(problem: Problem) -> List<Succession> {
   by_price = offers.sorted_by(offer => (problem.prices[offer], offer))
   var pairs = List<Succession>(), latest = Map<Kind, Int>()
   for done, second in by_price {
+    invariant are_preferences(problem, pairs)
     invariant every kind, first in latest {
-      by_price[..done].has(first) and kind == kind_of(problem, first)
+      by_price[..done].has(first)
+        and not problem.terms[first].have_gap()
+        and kind.in_rows == problem.rows.map(row => row.per_load[first])
+        and kind.for_cap == for_cap(problem, first)
     }
 
     terms = problem.terms[second]
     if problem.offered[second] == terms.least or terms.have_gap() { continue }
-    kind = kind_of(problem, second)
-    if latest.get(kind) is some(first) { pairs.push(Succession { first, second }) }
+    in_rows = problem.rows.map(row => row.per_load[second])
+    kind = Kind { in_rows, for_cap: for_cap(problem, second) }
+    if latest.get(kind) is some(first) {
+      prove every row in problem.rows { row.per_load[first] == row.per_load[second] }
+      prove for_cap(problem, first) == for_cap(problem, second)
+      prove is_preferred(problem, first, second)
+      pairs.push(Succession { first, second })
+    }
+
     latest[kind] = second
   }
 

@@ -3,10 +3,9 @@ import ./market { Lot }
 import ./problem { exact_total }
 import ./recipe { Limit, Recipe }
 import ./rules
-import ./sellers { Sellers }
 import ./standing {
-  most_from_one_seller, supplied_by_sellers, top_seller, Standing, goes_before, is_ranking, missed,
-  standing, valid_meets_every_limit,
+  first_largest, top_seller_decides_the_cap, most_from_one_seller, supplied_by_sellers, top_seller,
+  Standing, goes_before, is_ranking, missed, standing, valid_meets_every_limit,
 }
 
 pub type Blend {
@@ -35,9 +34,20 @@ fn supplies(lots: [Lot], loads: [Int]) -> List<i128> {
   require loads.size == lots.size
   claim result == supplied_by_sellers(lots, loads)
 
-  sellers = Sellers.named(lots.map(lot => lot.offer.seller))
+  prove lots.map(lot => lot.dry.units) == rules.dry_weights(lots)
+  sellers = market.sellers_of(lots)
   totals = sellers.totals(lots.map(lot => lot.dry.units), loads)
   sellers.of_offer.map(seller => totals[seller])
+}
+
+fn top_supply(lots: [Lot], loads: [Int]) -> (Text, i128) {
+  require loads.size == lots.size
+  claim result.0 == top_seller(lots, loads) and result.1 == most_from_one_seller(lots, loads)
+
+  supplied = supplies(lots, loads)
+  top = supplied.find_max_by(dry => dry) else return ("", 0)
+  prove top == first_largest(supplied_by_sellers(lots, loads))
+  (lots[top].offer.seller, supplied[top])
 }
 
 pub fn Blend.of(lots: [Lot], loads: [Int]) -> Blend {
@@ -49,8 +59,7 @@ pub fn Blend.of(lots: [Lot], loads: [Int]) -> Blend {
     == rules.strong_fiber_weights(lots)
   prove lots.map(lot => lot.dry.units * lot.offer.contamination.units)
     == rules.contamination_weights(lots)
-  supplied = supplies(lots, loads)
-  top_seller_dry = supplied.max() else 0
+  (top_name, top_dry) = top_supply(lots, loads)
   Blend {
     loads,
     cents: total(lots, loads, lot => lot.offer.price_per_load.units),
@@ -59,8 +68,8 @@ pub fn Blend.of(lots: [Lot], loads: [Int]) -> Blend {
     keeps_min_orders: every at in 0..loads.size {
       loads[at] == 0 or loads[at] >= (lots[at].offer.min_order else 0)
     },
-    top_seller: if supplied.find(top_seller_dry) is some(at) { lots[at].offer.seller } else { "" },
-    top_seller_dry,
+    top_seller: top_name,
+    top_seller_dry: top_dry,
     strong_fiber: total(lots, loads, lot => lot.dry.units * lot.offer.strong_fiber.units),
     contamination: total(lots, loads, lot => lot.dry.units * lot.offer.contamination.units),
     moisture: total(lots, loads, lot => lot.offer.tonnes_per_load.units * lot.offer.moisture.units),
@@ -136,6 +145,10 @@ pub fn Blend.missed_limits(self, recipe: Recipe) -> List<Limit> {
     if adds_up(self, lots) {
       result == missed(lots, recipe, @loads)
         and result.is_empty() == rules.meets_limits(lots, recipe, @loads)
+    }
+  } by {
+    if recipe.max_seller_share is some(share) {
+      top_seller_decides_the_cap(lots, share.units, @loads)
     }
   }
 

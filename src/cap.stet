@@ -2,6 +2,8 @@
 //
 // It's like a row for each seller. But a row has a number for every offer, so with many sellers
 // those would be far too large to write out.
+part proofs/cap
+
 import ./bound { Weight }
 import ./problem { exact_total, total, total_of_mix }
 import ./sellers { Sellers, only_from }
@@ -32,6 +34,11 @@ pub fn Cap.weighted_row(self, weights: [Weight]) -> List<i128> {
   claim result.size == @per_load.size
   claim every loads: List<Int> {
     if loads.size == @per_load.size and is_under(self, loads) { exact_total(result, loads) >= 0 }
+  } by {
+    if loads.size == @per_load.size and is_under(self, loads) {
+      prove result == first_rows(self, weights, weights.size)
+      first_rows_hold(self, weights, loads, weights.size)
+    }
   }
 
   for_all = @share * weights.sum(weight => i128(weight))

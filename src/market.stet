@@ -3,6 +3,8 @@
 import ./offer { Offer }
 import ./old_buyer { DryTonnes, OldBuyer }
 import ./recipe { Recipe }
+import ./rules
+import ./sellers { Sellers, only_from }
 
 // An offer, and the dry weight of one of its loads.
 pub type Lot { pub readonly offer: Offer, pub readonly dry: DryTonnes }
@@ -35,6 +37,17 @@ pub fn convert(offers: [Offer]) -> List<Lot> {
   }
 
   lots
+}
+
+pub fn sellers_of(lots: [Lot]) -> Sellers {
+  claim result.of_offer.size == lots.size
+  claim every seller in 0..result.count { result.of_offer.has(seller) }
+  claim every at in 0..lots.size {
+    only_from(result, result.of_offer[at], rules.dry_weights(lots))
+      == rules.dry_weights_from(lots[at].offer.seller, lots)
+  }
+
+  Sellers.named(lots.map(lot => lot.offer.seller))
 }
 
 // Returns how many loads the old buyer takes from each offer. They may miss the recipe.

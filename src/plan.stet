@@ -9,7 +9,6 @@ import ./problem { Problem, Row, exact_total, is_blend, total_of_mix, trunk_size
 import ./recipe { Limit, Recipe }
 import ./rules { bill, is_valid }
 import ./search
-import ./sellers { Sellers }
 import ./terms { Terms, keeps }
 
 pub type Verdict =
@@ -99,8 +98,8 @@ fn as_cap(lots: [Lot], share: Int) -> Cap {
     }
   }
 
-  sellers = Sellers.named(lots.map(lot => lot.offer.seller))
-  Cap { share, per_load: lots.map(lot => lot.dry.units), sellers }
+  prove lots.map(lot => lot.dry.units) == rules.dry_weights(lots)
+  Cap { share, per_load: lots.map(lot => lot.dry.units), sellers: market.sellers_of(lots) }
 }
 
 fn as_row(lots: [Lot], limit: Limit, allowed: Int) -> Row {

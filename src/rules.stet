@@ -51,10 +51,7 @@ pub spec fn keeps_cap(lots: [Lot], share: Int, loads: [Int]) -> Bool {
 
 // The dry weight that's bought from all of the lines with exactly this seller.
 pub spec fn dry_from(seller: [u8], lots: [Lot], loads: [Int]) -> Int {
-  exact_total(
-    lots.map(lot => if lot.offer.seller == seller { dry_weight(lot.offer) } else { 0 }),
-    loads,
-  )
+  exact_total(dry_weights_from(seller, lots), loads)
 }
 
 pub spec fn is_valid(lots: [Lot], recipe: Recipe, loads: [Int]) -> Bool {
@@ -75,6 +72,10 @@ pub spec fn water_weights(lots: [Lot]) -> [Int] {
 }
 
 pub spec fn dry_weights(lots: [Lot]) -> [Int] { lots.map(lot => dry_weight(lot.offer)) }
+
+pub spec fn dry_weights_from(seller: [u8], lots: [Lot]) -> [Int] {
+  lots.map(lot => if lot.offer.seller == seller { dry_weight(lot.offer) } else { 0 })
+}
 
 pub spec fn strong_fiber_weights(lots: [Lot]) -> [Int] {
   lots.map(lot => dry_weight(lot.offer) * lot.offer.strong_fiber.units)

@@ -8,6 +8,7 @@ pub data Sellers { of_offer: List<Int>, count: Size }
 // Takes each offer's seller's name.
 pub fn Sellers.named(names: [Text]) -> Sellers {
   claim result.of_offer.size == names.size
+  claim every seller in 0..result.count { result.of_offer.has(seller) }
   claim every a in 0..names.size {
     every b in 0..names.size {
       (result.of_offer[a] == result.of_offer[b]) == (names[a] == names[b])
@@ -15,7 +16,17 @@ pub fn Sellers.named(names: [Text]) -> Sellers {
   }
 
   var numbers = Map<Text, Int>(), of_offer = List<Int>()
-  for name in names {
+  for done, name in names {
+    invariant of_offer.size == done
+    invariant every at in 0..done { numbers.get(names[at]) == of_offer[at] }
+    invariant every a in 0..done {
+      every b in 0..done { (of_offer[a] == of_offer[b]) == (names[a] == names[b]) }
+    }
+
+    invariant every seller in of_offer { 0 <= seller < numbers.size }
+    invariant every known, _ in numbers { names[..done].has(known) }
+    invariant every seller in 0..numbers.size { of_offer.has(seller) }
+
     if not numbers.has(name) { numbers[name] = numbers.size }
     of_offer.push(numbers[name])
   }

@@ -34,14 +34,39 @@ pub spec fn supplied_by_sellers(lots: [Lot], loads: [Int]) -> [Int] {
   lots.map(lot => rules.dry_from(lot.offer.seller, lots, loads))
 }
 
-pub spec fn most_from_one_seller(lots: [Lot], loads: [Int]) -> Int {
-  supplied_by_sellers(lots, loads).max() else 0
+// Where the largest amount is, or the first of those that tie.
+pub spec fn first_largest(amounts: [Int]) -> Int {
+  claim if amounts.size > 0 {
+    0 <= result < amounts.size
+      and (every amount in amounts { amount <= amounts[result] })
+      and every at in 0..result { amounts[at] < amounts[result] }
+  }
+
+  last = amounts.size - 1
+  if last <= 0 { return 0 }
+  earlier = first_largest(amounts[..last])
+  if amounts[last] > amounts[earlier] { last } else { earlier }
 }
 
 // The seller that supplies the most. Of those that tie, it's the first in the file.
 pub spec fn top_seller(lots: [Lot], loads: [Int]) -> [u8] {
-  at = supplied_by_sellers(lots, loads).find(most_from_one_seller(lots, loads)) else return []
-  lots[at].offer.seller
+  opaque
+  if lots.is_empty() { return [] }
+  lots[first_largest(supplied_by_sellers(lots, loads))].offer.seller
+}
+
+pub spec fn most_from_one_seller(lots: [Lot], loads: [Int]) -> Int {
+  opaque
+  if lots.is_empty() { return 0 }
+  supplied = supplied_by_sellers(lots, loads)
+  supplied[first_largest(supplied)]
+}
+
+// If the seller that supplies the most is under the cap, they all are.
+pub proof fn top_seller_decides_the_cap(lots: [Lot], share: Int, loads: [Int]) {
+  claim rules.keeps_cap(lots, share, loads)
+    == (10_000 * most_from_one_seller(lots, loads)
+      <= share * exact_total(rules.dry_weights(lots), loads))
 }
 
 pub spec fn Standing.is_minimum(self) -> Bool { @limit is :min_dry | :min_strong_fiber }
@@ -105,6 +130,8 @@ pub proof fn valid_meets_every_limit(lots: [Lot], recipe: Recipe, loads: [Int]) 
   }
 
   weights_are_in_range(lots, loads, loads.size)
+  supply_is_not_negative(lots, loads, top_seller(lots, loads), loads.size)
+  if recipe.max_seller_share is some(share) { top_seller_decides_the_cap(lots, share.units, loads) }
 }
 
 proof fn weights_are_in_range(lots: [Lot], loads: [Int], offers: Int) {
@@ -116,4 +143,11 @@ proof fn weights_are_in_range(lots: [Lot], loads: [Int], offers: Int) {
   claim total_of_first(offers, rules.water_weights(lots), loads) >= 0
 
   if offers > 0 { weights_are_in_range(lots, loads, offers - 1) }
+}
+
+proof fn supply_is_not_negative(lots: [Lot], loads: [Int], seller: [u8], offers: Int) {
+  require rules.is_on_offer(lots, loads), 0 <= offers <= loads.size
+  claim total_of_first(offers, rules.dry_weights_from(seller, lots), loads) >= 0
+
+  if offers > 0 { supply_is_not_negative(lots, loads, seller, offers - 1) }
 }
