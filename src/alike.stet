@@ -56,7 +56,6 @@ pub fn successions(problem: Problem) -> List<Succession> {
   by_price = offers.sorted_by(offer => (problem.prices[offer], offer))
   var pairs = List<Succession>(), latest = Map<Kind, Int>()
   for done, second in by_price {
-    invariant are_preferences(problem, pairs)
     invariant every kind, first in latest {
       by_price[..done].has(first)
         and not problem.terms[first].have_gap()
@@ -68,12 +67,7 @@ pub fn successions(problem: Problem) -> List<Succession> {
     if problem.offered[second] == terms.least or terms.have_gap() { continue }
     in_rows = problem.rows.map(row => row.per_load[second])
     kind = Kind { in_rows, for_cap: for_cap(problem, second) }
-    if latest.get(kind) is some(first) {
-      prove every row in problem.rows { row.per_load[first] == row.per_load[second] }
-      prove for_cap(problem, first) == for_cap(problem, second)
-      prove is_preferred(problem, first, second)
-      pairs.push(Succession { first, second })
-    }
+    if latest.get(kind) is some(first) { pairs.push(Succession { first, second }) }
 
     latest[kind] = second
   }

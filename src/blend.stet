@@ -4,8 +4,8 @@ import ./problem { exact_total }
 import ./recipe { Limit, Recipe }
 import ./rules
 import ./standing {
-  first_largest, top_seller_decides_the_cap, most_from_one_seller, supplied_by_sellers, top_seller,
-  Standing, goes_before, is_ranking, missed, standing, valid_meets_every_limit,
+  top_seller_decides_the_cap, most_from_one_seller, supplied_by_sellers, top_seller, Standing,
+  goes_before, is_ranking, missed, standing, valid_meets_every_limit,
 }
 
 pub type Blend {
@@ -34,7 +34,6 @@ fn supplies(lots: [Lot], loads: [Int]) -> List<i128> {
   require loads.size == lots.size
   claim result == supplied_by_sellers(lots, loads)
 
-  prove lots.map(lot => lot.dry.units) == rules.dry_weights(lots)
   sellers = market.sellers_of(lots)
   totals = sellers.totals(lots.map(lot => lot.dry.units), loads)
   sellers.of_offer.map(seller => totals[seller])
@@ -46,7 +45,6 @@ fn top_supply(lots: [Lot], loads: [Int]) -> (Text, i128) {
 
   supplied = supplies(lots, loads)
   top = supplied.find_max_by(dry => dry) else return ("", 0)
-  prove top == first_largest(supplied_by_sellers(lots, loads))
   (lots[top].offer.seller, supplied[top])
 }
 

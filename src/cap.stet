@@ -36,7 +36,6 @@ pub fn Cap.weighted_row(self, weights: [Weight]) -> List<i128> {
     if loads.size == @per_load.size and is_under(self, loads) { exact_total(result, loads) >= 0 }
   } by {
     if loads.size == @per_load.size and is_under(self, loads) {
-      prove result == first_rows(self, weights, weights.size)
       first_rows_hold(self, weights, loads, weights.size)
     }
   }

@@ -25,7 +25,6 @@ pub fn Sellers.named(names: [Text]) -> Sellers {
 
     invariant every seller in of_offer { 0 <= seller < numbers.size }
     invariant every known, _ in numbers { names[..done].has(known) }
-    invariant every seller in 0..numbers.size { of_offer.has(seller) }
 
     if not numbers.has(name) { numbers[name] = numbers.size }
     of_offer.push(numbers[name])

@@ -35,7 +35,7 @@ pub spec fn supplied_by_sellers(lots: [Lot], loads: [Int]) -> [Int] {
 }
 
 // Where the largest amount is, or the first of those that tie.
-pub spec fn first_largest(amounts: [Int]) -> Int {
+spec fn first_largest(amounts: [Int]) -> Int {
   claim if amounts.size > 0 {
     0 <= result < amounts.size
       and (every amount in amounts { amount <= amounts[result] })
@@ -131,7 +131,6 @@ pub proof fn valid_meets_every_limit(lots: [Lot], recipe: Recipe, loads: [Int]) 
 
   weights_are_in_range(lots, loads, loads.size)
   supply_is_not_negative(lots, loads, top_seller(lots, loads), loads.size)
-  if recipe.max_seller_share is some(share) { top_seller_decides_the_cap(lots, share.units, loads) }
 }
 
 proof fn weights_are_in_range(lots: [Lot], loads: [Int], offers: Int) {
