@@ -4,8 +4,8 @@ import ./problem { exact_total }
 import ./recipe { Limit, Recipe }
 import ./rules
 import ./standing {
-  top_seller_decides_the_cap, most_from_one_seller, supplied_by_sellers, top_seller, Standing,
-  goes_before, is_ranking, missed, standing, valid_meets_every_limit,
+  Standing, goes_before, is_ranking, missed, most_from_one_seller, standing, supplied_by_sellers,
+  top_seller, top_seller_decides_the_cap, valid_meets_every_limit,
 }
 
 pub type Blend {

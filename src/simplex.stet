@@ -86,6 +86,7 @@ fn Simplex.unpack(self, basis: Basis) -> List<Int> {
 }
 
 fn Simplex.pack(self, take variables: List<Int>) -> Basis {
+  if @sellers.count == 0 { return Basis { variables, on_cap: [] } }
   first = @total_of(@seller_row(0))
   below_cap = variables.filter(variable => variable >= first).map(variable => variable - first)
   variables.retain(variable => variable < first)
@@ -141,7 +142,12 @@ fn Variable.violation(self) -> F64 {
 fn Variable.at_low(low: F64, high: F64) -> Variable { Variable { low, high, value: low } }
 
 fn Simplex.variables(self, region: Region) -> List<Variable> {
-  var variables = region.loads.map(range => Variable.at_low(F64(range.low), F64(range.high)))
+  var variables = List<Variable>()
+  variables.reserve(region.loads.size + @rows.size + @sellers.count)
+  for range in region.loads {
+    variables.push(Variable.at_low(F64(range.low), F64(range.high)))
+  }
+
   for row, least in @least {
     variables.push(Variable.at_low(least / @rows[row].scale, F64.infinity()))
   }
@@ -234,6 +240,7 @@ fn Simplex.keys(self, basis: [Int]) -> List<Key> {
 fn Simplex.place_basic(self, edit variables: [Variable], basis: [Int], inverse: Inverse) {
   for at in basis { variables[at].value = 0.0 }
   var excesses = List<F64>()
+  excesses.reserve(basis.size)
   for row, scaled in @rows {
     var excess = -variables[scaled.values.size + row].value
     for at, value in scaled.values { excess += value * variables[at].value }
@@ -261,6 +268,7 @@ fn choose_entering(
   shortfall: F64,
 ) -> Int? {
   var candidates = List<(F64, Int)>()
+  candidates.reserve(variables.size)
   for at, variable in variables {
     effect = effects[at]
     can_help = (effect > tolerance and variable.value < variable.high)
