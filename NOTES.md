@@ -30,6 +30,7 @@ None.
 - A file is refused for a contract that can't be kept: one above `loads`, or one on a line whose
   minimum is above `loads`.
 - Lines count together for the cap if their sellers are exactly the same, so "Ames" isn't "ames".
+  We buy more than we need if that's the cheapest way to keep a minimum order or the cap.
 - A blend that's exactly on a limit meets it.
 - A limit's tightness is its room as a share of the limit itself. Limits that tie to a millionth are
   in the order of the options, with the cap last. A maximum of 0 counts as tight, and a minimum of 0

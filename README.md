@@ -45,7 +45,43 @@ Only `--dry-tonnes` is required. The offers are a CSV file with these columns:
 | `price_per_load` | One load's delivered price, to the cent |
 | `moisture` | A percentage of the delivered weight, to two places |
 | `strong_fiber`, `contamination` | Percentages of the dry weight, to two places |
+| `contracted` | Optional: how many of the loads we must buy, even if they're dear or more than we need |
+| `min_order` | Optional: we buy either nothing from this line, or at least this many loads |
 
+### Our terms with sellers
+`contracted` and `min_order` are whole numbers up to 1,000,000, and an empty cell means 0. Contracted
+loads count toward the minimum. With `--max-seller-share PERCENT`, no seller supplies more than that
+share of the dry weight, on all of its lines together. All three count as part of the recipe. In
+examples/terms.csv, two lines have a contract, three have a minimum, and Dunmore Fiber has two lines:
+
+    tmp/wastepaper examples/terms.csv --dry-tonnes 200 --max-seller-share 34 \
+      --min-strong-fiber 60 --max-contamination 2.5 --max-moisture 11
+
+It prints:
+
+    This is the cheapest blend that meets the recipe.
+
+    Seller              Grade           Loads  Offered  Contracted  Min order  Dry tonnes       Cost
+    Ames Recycling      mixed paper         2        6           1          2      36.980   2,580.00
+    Birch Street Depot  mixed paper         3        4           0          0      53.163   3,930.00
+    Dunmore Fiber       old corrugated      2        6           2          0      35.904   4,900.00
+    Eastgate Markets    old corrugated      3        4           0          3      47.610   6,570.00
+    Dunmore Fiber       box cuttings        2        4           0          0      34.596   6,320.00
+    Total                                  12                                     208.253  24,300.00
+
+    New bill  24,300.00
+    Old bill  25,200.00  for a blend that misses the recipe on seller share, minimum orders
+
+    Tightest limits first                 Recipe      Blend     Room
+    share from Dunmore Fiber, at most   34.000 %   33.853 %  0.147 %
+    contamination, at most               2.500 %    2.462 %  0.038 %
+    strong fiber, at least              60.000 %   62.286 %  2.286 %
+    dry weight, at least               200.000 t  208.253 t  8.253 t
+    moisture, at most                   11.000 %   10.294 %  0.706 %
+
+The old buyer keeps the contracts, but knows nothing of minimum orders or the cap.
+
+### How long it searches
 The search stops after `--max-nodes` branches, which is 100,000 by default. It then prints the best
 blend so far, and the most that a longer search could save. On made-up markets, 40 offers were
 searched to the end in about a second. With 150 it was usually cut short after 4 seconds, and with
@@ -54,6 +90,14 @@ a market harder, but loads that are nearly alike do. Even 30 of those may be cut
 still to be had was then up to 2.5%. Time grows with offers times branches, so lower `--max-nodes`
 for a much longer list. A million branches can take 500 MB.
 
+Minimum orders and a cap make a market harder, and repeated lines then count too, if they have a
+minimum or, under a cap, different sellers. On 180 made-up markets of 60 offers from 20 sellers, with
+all three terms, a run took 3 seconds on average and 11 at most. Most were cut short, on average
+within 0.2% of the least possible bill. The worst was within 5.5%, and one with a narrow range of
+weights ended with no blend, though it has one. Each seller that's on the cap adds to the time: with
+1,000 offers and a cap of 1%, 10,000 branches took 40 seconds.
+
+### Exit codes
 | Exit code | Meaning |
 |-|-|
 | 0 | A blend was found. The first line says whether it's known to be the cheapest |
@@ -72,13 +116,18 @@ several offers have the same kind of load, src/alike.stet keeps a branch to the 
 cheapest of them first, and no other blend is cheaper. src/rounding.stet turns fractional blends into
 whole loads to try, and works harder at that on every 64th branch.
 
+Contracts and minimum orders narrow each offer's range of loads (src/terms.stet), and a branch is split
+where a fractional blend falls short of a minimum. The cap is a row for each seller (src/cap.stet).
+Those rows are never written out, and src/inverse.stet solves them apart from the rest.
+
 ## What's proved
 These hold for any offers and recipe, whatever the floating point gives, in every run that doesn't
-crash or hang.
+crash or hang. The recipe includes our terms with sellers throughout.
 
 **The verdict** (`decide` in src/plan.stet, in the terms of src/rules.stet):
 - The chosen blend is whole loads, never more than a seller offers, and its bill is their sum.
 - It meets every limit of the recipe in exact arithmetic.
+- It takes every contracted load, keeps every minimum order, and has no seller over the cap.
 - If the old blend meets the recipe, a blend is always chosen, and it costs no more.
 - The verdict is "no blend" only if none exists, so a search that's cut short can't wrongly give it.
 - The verdict is "cheapest" only if it is. Otherwise no blend costs less than the bound that's used
@@ -94,10 +143,12 @@ crash or hang.
 - Its first line is the verdict's. If it says what a longer search could save, that's the bill less
   the bound.
 - Each offer that's bought from has one row, with its own names, loads, dry weight and cost. There
-  are no others but the heading and the total, which is the blend's.
+  are no others but the heading and the total, which is the blend's. The rows have the offers'
+  contracts and minimum orders just when some line has one.
 - Both bills are right to the cent. A saving is shown just when there's a new blend and the old one
   meets the recipe, and it's the difference. An old blend that misses is shown with just what it misses.
-- Every limit that the recipe sets is listed once, tightest first, to a millionth of the limit.
+- Every limit that the recipe sets is listed once, tightest first, to a millionth of the limit. The cap's
+  row is for the seller with the most dry weight, or the first in the file of those that tie.
 - Dry weights, and the Blend and Room figures, are the exact ones to the nearest thousandth. Rounding
   never shows a blend as past its limit.
 
@@ -115,15 +166,16 @@ cells go to a library to be lined up, which is only tested.
 The proof starts from the options and offers as they've been parsed, and ends at the call to Python.
 
 ## What's checked on every run
-Python's dry weights have to be exact, and its purchase has to be on offer.
+Python's dry weights have to be exact, and its purchase has to be on offer and keep the contracts.
 
 ## What's only tested
-- Parsing the file and the options, the exit code for a wrong option, and the wording of errors.
+- Parsing the file and the options, refusing a contract that can't be kept, the exit code for a wrong
+  option, and the wording of errors.
 - The old buyer's choices, and src/old_buyer.py, which passes it the offers and the recipe.
 - How soon the search finishes. When it's cut short, whether it has found a blend that the old buyer
   didn't, and how close that is to its bound.
 - That nothing crashes, as a sum that overflowed would. That stops the program with no report.
 
-Small markets are compared with trying every purchase, both in src/plan.tests and through the built
-program in test/small.py. That and test/large.py, with up to 10,000 offers, work out every cell of the
-report again in exact fractions.
+Small markets, with and without terms, are compared with trying every purchase, both in src/plan.tests
+and through the built program in test/small.py. That and test/large.py, with up to 10,000 offers, work
+out every cell of the report again in exact fractions.

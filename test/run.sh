@@ -19,11 +19,15 @@ expect_text() {
 }
 
 examples=$(dirname "$0")/../examples
-cp "$examples/offers.csv" .
+cp "$examples/offers.csv" "$examples/terms.csv" .
 
 expect_exit 0 "$PROGRAM" offers.csv --dry-tonnes 400 --max-dry-tonnes 420 \
   --min-strong-fiber 60 --max-contamination 2.5 --max-moisture 11
 diff "$examples/report.txt" out
+
+expect_exit 0 "$PROGRAM" terms.csv --dry-tonnes 200 --max-seller-share 34 \
+  --min-strong-fiber 60 --max-contamination 2.5 --max-moisture 11
+diff "$examples/terms_report.txt" out
 
 expect_exit 1 "$PROGRAM" offers.csv --dry-tonnes 5000
 expect_text out 'No blend'
