@@ -1,7 +1,9 @@
 # Notes
 
 ## Open questions
-None.
+- What should a row of the `Without` table say if its search is cut short? The ticket has only the
+  cheapest bill or `no blend`, and either could then break rule 4 or 5. Here the row says `at most` and
+  the best bill found, or `not known` if it found none, and then that it was cut short.
 
 ## Rules that must always hold
 1. We buy whole loads, and never more of them than a seller offers.
@@ -16,6 +18,9 @@ None.
 6. A bill is the sum of the loads bought, at their sellers' prices.
 7. The report and the exit code say what was decided, for the file and the options that we gave.
 8. Every limit of the recipe is shown with the blend's own figure, and the tightest is first.
+9. A bill in the `Without` table is that of a purchase on offer that keeps all of the recipe but that
+   row's limit. Rules 4 and 5 hold for each row too.
+10. Only the answer that no blend exists has that table, and the table never changes the exit code.
 
 ## Other rules
 - A recipe has a least dry weight. It may have a greatest dry weight, a least share of strong fiber,
@@ -48,6 +53,11 @@ None.
 - If the old blend misses the recipe, its bill is shown with what it misses, and with no saving. The
   new bill may then be the higher one. `seller share` and then `minimum orders` follow any other misses.
 - Among blends of the same cost, the old buyer's is kept, or else the first one found.
+- The `Without` table has a row for each limit that was given but `--dry-tonnes`, in the order of the
+  options. A repeated option is left out altogether. With no such limit, there's no table.
+- A row has the answer of a run without that option, so it has its own old blend to beat, and all of
+  `--max-nodes` to itself. If the old buyer fails for a row, that's said on standard error, and the row
+  is searched with no blend to beat.
 - Other columns are ignored. A file is refused if it has one of the README's columns twice.
 - The file has to be UTF-8. Spaces around a cell are dropped, but a quoted cell can't have any outside
   its quotes.
