@@ -111,16 +111,6 @@ fn run(options: Options) -> Verdict {
   verdict
 }
 
-fn explain(error: PythonError) -> Text {
-  match error {
-    :raised(message) => "failed: {message}"
-    :no_answer => "didn't answer"
-    :wrong_dry_weight => "gave a wrong dry weight"
-    :loads_not_on_offer => "bought loads that aren't on offer"
-    :broken_contract => "left out contracted loads"
-  }
-}
-
 fn report_error(code: u8, message: Str) -> u8 {
   io.report(code, "wastepaper: {system.unquoted_line(message)}")
 }
@@ -150,7 +140,7 @@ fn main() -> u8 {
   verdict = run(options) catch failure {
     return match failure {
       :bad_input(message) => report_error(2, message)
-      :python(error) => report_error(4, "the old Python module {explain(error)}")
+      :python(error) => report_error(4, "the old Python module {market.explain(error)}")
       :output_lost(message) => report_error(4, "the output is incomplete: {message}")
     }
   }

@@ -75,3 +75,13 @@ pub fn old_purchase(offers: [Offer], recipe: Recipe) -> List<Int> {
 
   loads
 }
+
+pub fn explain(error: PythonError) -> Text {
+  match error {
+    :raised(message) => "failed: {message}"
+    :no_answer => "didn't answer"
+    :wrong_dry_weight => "gave a wrong dry weight"
+    :loads_not_on_offer => "bought loads that aren't on offer"
+    :broken_contract => "left out contracted loads"
+  }
+}
