@@ -11,6 +11,7 @@ import ./offer { Share }
 import ./plan { Verdict }
 import ./recipe { OrderWeight, Recipe }
 import ./report
+import ./trial { Trial }
 import ./wording
 
 // Chooses the cheapest whole truckloads of wastepaper that meet a fiber recipe.
@@ -22,7 +23,7 @@ data Options {
   max_contamination: Share?,       // as a share of the dry weight
   max_moisture: Share?,            // as a share of the delivered weight
   max_seller_share: Share?,        // as a share of the dry weight, from any one seller
-  max_nodes: NodeCount = 100_000,  // cut the search short after this many branches
+  max_nodes: NodeCount = 100_000,  // cut each search short after this many branches
 }
   where max_dry_tonnes is not some(most) or dry_tonnes <= most,
     "--dry-tonnes is above --max-dry-tonnes"
@@ -104,7 +105,13 @@ fn run(options: Options) -> Verdict {
   old_loads = market.old_purchase(offers, recipe) catch e { fail Failure.python(e) }
 
   verdict = plan.decide(lots, recipe, old_loads, options.max_nodes)
-  io.write_stdout(report.render(lots, recipe, Blend.of(lots, old_loads), verdict)) catch e {
+  trials = if verdict is :impossible {
+    trial.without_each_limit(lots, recipe, options.max_nodes)
+  } else {
+    List<Trial>()
+  }
+
+  io.write_stdout(report.render(lots, recipe, Blend.of(lots, old_loads), verdict, trials)) catch e {
     fail Failure.output_lost("{e}")
   }
 

@@ -198,6 +198,9 @@ test "contracts that are over the greatest weight leave no blend" {
 
     Old bill  3,000.00  for a blend that misses the recipe on dry weight
 
+    Without           Cheapest bill
+    --max-dry-tonnes       3,000.00
+
     """
 }
 
@@ -297,4 +300,153 @@ test "contracts, minimum orders and the cap are kept together" {
     moisture, at most                   11.000 %   10.294 %  0.706 %
 
     """
+}
+
+test "with no blend, each limit is left out in turn, in the table's own order" {
+  list("""
+    seller,grade,loads,tonnes_per_load,price_per_load,moisture,strong_fiber,contamination,contracted,min_order
+    Ames Recycling,mixed paper,6,21.5,1290,14,34,4.8,1,2
+    Birch Street Depot,mixed paper,4,19.8,1310,10.5,41,3.1,,
+    County Transfer,old newsprint,4,22,1870,9,28,0.9,,2
+    Dunmore Fiber,old corrugated,6,20.4,2450,12,76,2.6,2,
+    Eastgate Markets,old corrugated,4,17.25,2190,8,79,1.4,,3
+    Dunmore Fiber,box cuttings,4,18.6,3160,7,88,0.3,,
+    """)
+  limits = "--max-moisture 11 --max-contamination 2.5 --min-strong-fiber 70 --max-dry-tonnes 220"
+  expect run_with("offers.csv --dry-tonnes 200 --max-seller-share 34 {limits}") == 1
+  expect Stdout.out == """
+    No blend of whole loads from these offers meets the recipe.
+
+    Old bill  27,050.00  for a blend that misses the recipe on seller share, minimum orders
+
+    Without              Cheapest bill
+    --max-dry-tonnes          no blend
+    --min-strong-fiber       20,180.00
+    --max-contamination       no blend
+    --max-moisture            no blend
+    --max-seller-share       26,750.00
+
+    """
+}
+
+fn list_three_offers() {
+  list("""
+    seller,grade,loads,tonnes_per_load,price_per_load,moisture,strong_fiber,contamination
+    Ames,mixed paper,5,20,1000,14,40,4
+    Birch,old corrugated,3,20,2400,10,75,2
+    County,old newsprint,4,20,1800,8,30,1
+    """)
+}
+
+test "only the limits that were given have a row" {
+  list_three_offers()
+  limits = "--min-strong-fiber 52 --max-contamination 2.2 --max-moisture 12"
+  expect run_with("offers.csv --dry-tonnes 120 {limits}") == 1
+  expect Stdout.out == """
+    No blend of whole loads from these offers meets the recipe.
+
+    Old bill  11,200.00  for a blend that misses the recipe on contamination, moisture
+
+    Without              Cheapest bill
+    --min-strong-fiber       11,600.00
+    --max-contamination      12,000.00
+    --max-moisture            no blend
+
+    """
+}
+
+test "with no limit to leave out, there's no table and no blank line" {
+  list_three_offers()
+  expect run_with("offers.csv --dry-tonnes 300") == 1
+  expect Stdout.out == """
+    No blend of whole loads from these offers meets the recipe.
+
+    Old bill  19,400.00  for a blend that misses the recipe on dry weight
+
+    """
+}
+
+test "limits are never left out in pairs" {
+  list_three_offers()
+  limits = "--min-strong-fiber 80 --max-contamination 0.5"
+  expect run_with("offers.csv --dry-tonnes 100 {limits}") == 1
+  expect Stdout.out == """
+    No blend of whole loads from these offers meets the recipe.
+
+    Old bill  6,800.00  for a blend that misses the recipe on strong fiber, contamination
+
+    Without              Cheapest bill
+    --min-strong-fiber        no blend
+    --max-contamination       no blend
+
+    """
+}
+
+test "a row keeps the contracts and the minimum orders" {
+  list("""
+    seller,grade,loads,tonnes_per_load,price_per_load,moisture,strong_fiber,contamination,contracted,min_order
+    Ames,mixed paper,6,20,1000,10,40,3,,
+    Birch,old corrugated,4,20,2000,10,75,2,,3
+    Ames,old newsprint,2,20,1500,10,30,1,1,
+    """)
+  expect run_with("offers.csv --dry-tonnes 140 --max-seller-share 45 --min-strong-fiber 42") == 1
+  expect Stdout.out == """
+    No blend of whole loads from these offers meets the recipe.
+
+    Old bill  9,500.00  for a blend that misses the recipe on seller share, minimum orders
+
+    Without             Cheapest bill
+    --min-strong-fiber       no blend
+    --max-seller-share      11,500.00
+
+    """
+}
+
+test "a repeated option has one row, and is left out altogether" {
+  list_three_offers()
+  expect run_with("offers.csv --dry-tonnes 100 --min-strong-fiber 50 --min-strong-fiber 70") == 1
+  expect Stdout.out == """
+    No blend of whole loads from these offers meets the recipe.
+
+    Old bill  10,200.00  for a blend that misses the recipe on strong fiber
+
+    Without             Cheapest bill
+    --min-strong-fiber       6,800.00
+
+    """
+}
+
+test "a report with a blend has no such table, and asks the old buyer just once" {
+  list_three_offers()
+  limits = "--min-strong-fiber 50 --max-contamination 2.5 --max-moisture 12"
+  expect run_with("offers.csv --dry-tonnes 120 {limits}") == 0
+  expect OldBuyer.buy.calls.size == 1
+  expect Stdout.out == """
+    This is the cheapest blend that meets the recipe.
+
+    Seller  Grade           Loads  Offered  Dry tonnes       Cost
+    Ames    mixed paper         2        5      34.400   2,000.00
+    Birch   old corrugated      3        3      54.000   7,200.00
+    County  old newsprint       2        4      36.800   3,600.00
+    Total                       7              125.200  12,800.00
+
+    New bill  12,800.00
+    Old bill  11,200.00  for a blend that misses the recipe on contamination, moisture
+
+    Tightest limits first      Recipe      Blend     Room
+    strong fiber, at least   50.000 %   52.157 %  2.157 %
+    dry weight, at least    120.000 t  125.200 t  5.200 t
+    contamination, at most    2.500 %    2.256 %  0.244 %
+    moisture, at most        12.000 %   10.571 %  1.429 %
+
+    """
+}
+
+test "a failure in Python for a row changes neither the report nor the exit code" {
+  list_three_offers()
+  OldBuyer.buy.answer_next(:ok([5, 1, 0]))
+  OldBuyer.buy.answer_next(each(:malformed, :ok([6, 0, 0])))
+  expect run_with("offers.csv --dry-tonnes 100 --min-strong-fiber 70") == 1
+  expect Stdout.out.ends_with("--min-strong-fiber       6,800.00\n")
+  expect Log.lines is [line] and line.starts_with("wastepaper: without --min-strong-fiber, the old")
 }

@@ -6,9 +6,16 @@ import ./plan { Verdict }
 import ./recipe { Limit, Recipe }
 import ./rules
 import ./standing { valid_meets_every_limit }
+import ./trial { Trial }
 import ./wording { is_table }
 
-pub fn render(lots: [Lot], recipe: Recipe, old_blend: Blend, verdict: Verdict) -> Text {
+pub fn render(
+  lots: [Lot],
+  recipe: Recipe,
+  old_blend: Blend,
+  verdict: Verdict,
+  trials: [Trial] = [],
+) -> Text {
   proved require is_old_blend(old_blend, lots)
   proved require if verdict is :cheapest(blend) | :best_so_far(blend, _) {
     adds_up(blend, lots) and rules.is_valid(lots, recipe, blend.loads)
@@ -24,6 +31,12 @@ pub fn render(lots: [Lot], recipe: Recipe, old_blend: Blend, verdict: Verdict) -
       {purchases(lots, blend)}
       {bills(recipe, old_blend, blend)}
       {limits(recipe, blend)}
+      """
+    :impossible if not trials.is_empty() => """
+      {top}
+
+      {bills(recipe, old_blend, none)}
+      {trial_bills(trials)}
       """
     :undecided | :impossible => "{top}\n\n{bills(recipe, old_blend, none)}"
   }
@@ -162,6 +175,22 @@ fn misses(recipe: Recipe, blend: Blend) -> List<Text> {
   var subjects = blend.missed_limits(recipe).map(limit => Text(limit.subject))
   if not blend.keeps_min_orders { subjects.push("minimum orders") }
   subjects
+}
+
+fn trial_bills(trials: [Trial]) -> Text {
+  heading: List<Text> = ["Without", "Cheapest bill"]
+  lay_out([heading] + trials.map(trial_row), [:left, :right])
+}
+
+fn trial_row(one: Trial) -> List<Text> {
+  option = one.left_out.option
+  caveat = "the search was cut short, so try raising --max-nodes"
+  match one.verdict {
+    :cheapest(blend) => [option, money(blend.cents)]
+    :best_so_far(blend, _) => [option, "at most {money(blend.cents)}", caveat]
+    :undecided => [option, "not known", caveat]
+    :impossible => [option, "no blend"]
+  }
 }
 
 fn limits(recipe: Recipe, blend: Blend) -> Text {

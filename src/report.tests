@@ -117,6 +117,23 @@ test "a report with no blend has just the verdict and the old bill" {
     """
 }
 
+test "a row whose search was cut short says so, and not that it's the cheapest or has no blend" {
+  blend = Blend.of(lots(), [2, 0, 1])
+  expect trial_bills([
+    Trial { left_out: :max_dry, verdict: :cheapest(blend) },
+    Trial { left_out: :min_strong_fiber, verdict: :best_so_far(blend, 390_000) },
+    Trial { left_out: :max_contamination, verdict: :undecided },
+    Trial { left_out: :max_moisture, verdict: :impossible },
+  ]) == """
+    Without                 Cheapest bill
+    --max-dry-tonnes             4,000.50
+    --min-strong-fiber   at most 4,000.50  the search was cut short, so try raising --max-nodes
+    --max-contamination         not known  the search was cut short, so try raising --max-nodes
+    --max-moisture               no blend
+
+    """
+}
+
 test "a seller's name can't add a line to the report, or move the cursor" {
   forged = market.convert([Offer { ..sample(1, 900), seller: "Ames\nNew bill  1.00\u{1b}[A" }])
   blend = Blend.of(forged, [1])

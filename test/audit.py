@@ -43,10 +43,11 @@ NO_BLEND = {
     3: "The search was cut short before it found a blend.\n"
     "There may still be one, so try raising --max-nodes.",
 }
+ROW_CUT_SHORT = "the search was cut short, so try raising --max-nodes"
 
 # `bill` is none if there's no blend, `gap` unless it's the best so far, and `old_bill` if the old
-# blend misses the recipe.
-Result = namedtuple("Result", "exit_code bill gap old_bill")
+# blend misses the recipe. `without` maps each option that has a row to the result of leaving it out.
+Result = namedtuple("Result", "exit_code bill gap old_bill without", defaults=[{}])
 
 
 def terms(offer):
@@ -141,6 +142,20 @@ def limit_rows(recipe, blend):
     return rows
 
 
+def left_out(recipe, option):
+    return {name: limit for name, limit in recipe.items() if name != option}
+
+
+def without_row(option, result):
+    if result.bill is None:
+        answer = ["no blend"] if result.exit_code == 1 else ["not known", ROW_CUT_SHORT]
+    elif result.gap is None:
+        answer = [shown(result.bill, 2)]
+    else:
+        answer = [f"at most {shown(result.bill, 2)}", ROW_CUT_SHORT]
+    return [f"--{option}", *answer]
+
+
 def run_program(offers, recipe, max_nodes):
     # The columns aren't in the README's order, and one of them is to be ignored.
     with open("offers.csv", "w", newline="") as file:
@@ -155,8 +170,11 @@ def run_program(offers, recipe, max_nodes):
     return done.returncode, done.stdout
 
 
-def audit(offers, recipe, max_nodes):
-    """Returns what the report says, once every cell of it is seen to be right."""
+def audit(offers, recipe, max_nodes, is_rerun=False):
+    """Returns what the report says, once every cell of it is seen to be right.
+
+    A row of the Without table has to agree with a rerun without its option, whose own rows are skipped.
+    """
     exit_code, report = run_program(offers, recipe, max_nodes)
     headline, *tables = report.split("\n\n")
     old = old_blend(offers, recipe)
@@ -167,8 +185,14 @@ def audit(offers, recipe, max_nodes):
 
     if exit_code != 0:
         assert headline == NO_BLEND[exit_code] and old_misses, report
-        assert list(map(cells, tables)) == [[old_row]], report
-        return Result(exit_code, None, None, None)
+        options = [option for option in list(LIMITS)[1:] if option in recipe and exit_code == 1]
+        assert cells(tables[0]) == [old_row] and len(tables) == (2 if options else 1), report
+        without = {}
+        if options and not is_rerun:
+            without = {option: audit(offers, left_out(recipe, option), max_nodes, True) for option in options}
+            rows = [without_row(option, result) for option, result in without.items()]
+            assert cells(tables[1]) == [["Without", "Cheapest bill"], *rows], (report, rows)
+        return Result(exit_code, None, None, None, without)
 
     loads = [0] * len(offers)
     for _, grade, bought, *_ in cells(tables[0])[1:-1]:

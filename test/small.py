@@ -11,7 +11,7 @@ from collections import Counter
 from fractions import Fraction
 
 sys.dont_write_bytecode = True
-from audit import Blend, Offer, audit, shown, terms
+from audit import Blend, Offer, audit, left_out, shown, terms
 
 markets, seed = map(int, sys.argv[1:] or [120, 1])
 rng = random.Random(seed)
@@ -74,7 +74,19 @@ def least_bill(offers, recipe):
     return min((blend.bill for blend in blends if not blend.misses(recipe)), default=None)
 
 
-verdicts = Counter()
+def check(result, offers, recipe, max_nodes):
+    """Returns whether the search was settled."""
+    least = least_bill(offers, recipe)
+    is_settled = result.exit_code != 3 and result.gap is None
+    assert is_settled or max_nodes < 100_000
+    if is_settled:
+        assert result.bill == least
+    elif result.bill is not None:
+        assert result.gap > 0 and result.bill - result.gap <= least
+    return is_settled
+
+
+verdicts, rows = Counter(), Counter()
 for has_terms in [False] * markets + [True] * markets:
     offers = [any_offer() for _ in range(rng.randrange(6))]
     if has_terms:
@@ -82,16 +94,14 @@ for has_terms in [False] * markets + [True] * markets:
     recipe = any_recipe(offers, may_cap=has_terms)
     max_nodes = rng.choice([0, 1, 2, 100_000, 100_000])
     try:
-        result, least = audit(offers, recipe, max_nodes), least_bill(offers, recipe)
-        is_settled = result.exit_code != 3 and result.gap is None
-        assert is_settled or max_nodes < 100_000
-        if is_settled:
-            assert result.bill == least
-        elif result.bill is not None:
-            assert result.gap > 0 and result.bill - result.gap <= least
+        result = audit(offers, recipe, max_nodes)
+        is_settled = check(result, offers, recipe, max_nodes)
+        for option, row in result.without.items():
+            rows[row.exit_code, check(row, offers, left_out(recipe, option), max_nodes)] += 1
     except Exception:
         print(offers, recipe, max_nodes, file=sys.stderr)
         raise
     verdicts[has_terms, result.exit_code, is_settled] += 1
 
 assert len(verdicts) == 8 and min(verdicts.values()) >= 5, verdicts
+assert len(rows) == 4, rows
