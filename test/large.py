@@ -65,3 +65,14 @@ assert run(offers_of_few_kinds(1_000, 10), 20_000, 100_000).gap is None
 run_capped(with_terms([ordinary_offer() for _ in range(60)], 20), 1_500, "10", 100_000)
 run_capped(with_terms([ordinary_offer() for _ in range(10_000)], 2_000), 100_000, "1", 300)
 run_capped(with_terms([largest_offer() for _ in range(1_000)], 100), 10**9, "5", 1_000)
+
+
+def run_without(offers, dry_tonnes, cap, max_nodes):
+    """No offer is strong enough, so there's a blend just when that limit is left out."""
+    limits = {"max-dry-tonnes": str(10**9), "max-seller-share": cap, **QUALITY, "min-strong-fiber": "95"}
+    result = audit(offers, {"dry-tonnes": str(dry_tonnes), **limits}, max_nodes)
+    assert [row.exit_code for row in result.without.values()] == [1, 0, 1, 1, 1], result
+
+
+run_without(with_terms([ordinary_offer() for _ in range(10_000)], 2_000), 100_000, "1", 100)
+run_without([largest_offer()._replace(seller=f"S{index % 100}") for index in range(1_000)], 9 * 10**8, "5", 3_000)
