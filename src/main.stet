@@ -11,6 +11,7 @@ import ./offer { Share }
 import ./plan { Verdict }
 import ./recipe { OrderWeight, Recipe }
 import ./report
+import ./rules
 import ./trial { Trial }
 import ./wording
 
@@ -68,33 +69,49 @@ spec fn asks_for(options: Options, recipe: Recipe) -> Bool {
     and recipe.max_seller_share == options.max_seller_share
 }
 
+// The first verdict is on the recipe that the options give. Only if there's no blend are there
+// others, each on all of it but one limit.
+spec fn is_due(options: Options, recipe: Recipe) -> Bool {
+  (asks_for(options, recipe) and not plan.decide called)
+    or any plan.decide(_, whole, _, _) returned :impossible {
+      asks_for(options, whole)
+        and any limit in rules.optional_limits(whole) { recipe == rules.all_but(limit, whole) }
+    }
+}
+
 fn run(options: Options) -> Verdict {
   // Both buyers get all of the file's offers, and the recipe that the options give.
   claim before io.read_text(path) { path == options.offers.path() }
   claim before offer.read_all(text) { last io.read_text returned contents and contents == text }
   claim before market.old_purchase(offers, recipe) {
-    asks_for(options, recipe) and last offer.read_all returned listed and listed == offers
+    is_due(options, recipe) and last offer.read_all returned listed and listed == offers
   }
 
   claim before plan.decide(lots, recipe, old_loads, max_nodes) {
-    asks_for(options, recipe)
+    is_due(options, recipe)
       and max_nodes == options.max_nodes
       and (last offer.read_all returned listed and listed == lots.map(lot => lot.offer))
-      and (last market.old_purchase returned bought and bought == old_loads)
+      and ((last market.old_purchase returned bought and bought == old_loads)
+        or (plan.decide called and market.old_purchase failed _ and old_loads == []))
   }
 
   // What's printed is the report on the verdict that's returned, and nothing else.
   claim if succeeds {
     any plan.decide(lots, recipe, old_loads, _) returned verdict {
       verdict == result
+        and asks_for(options, recipe)
         and io.printed() is some(text)
-        and wording.is_report(text, lots, recipe, old_loads, verdict)
+        and any trials: List<Trial> {
+          wording.is_report(text, lots, recipe, old_loads, verdict, trials)
+            and (verdict is not :impossible or trial.are_trials_of(trials, lots, recipe))
+        }
     }
   }
 
   // It only fails for a cause, and then prints nothing unless it was the printing that failed.
   claim (fails :bad_input(_)) == (io.read_text failed _ or offer.read_all failed _)
-  claim (fails :python(_)) == (market.convert failed _ or market.old_purchase failed _)
+  claim (fails :python(_))
+    == (market.convert failed _ or (market.old_purchase failed _ and not plan.decide called))
   claim (fails :output_lost(_)) == (io.write_stdout failed _)
   claim if fails :bad_input(_) | :python(_) { io.printed() == [] }
 

@@ -6,7 +6,7 @@ import ./plan { Verdict }
 import ./recipe { Limit, Recipe }
 import ./rules
 import ./standing { valid_meets_every_limit }
-import ./trial { Trial }
+import ./trial { Trial, is_priced }
 import ./wording { is_table }
 
 pub fn render(
@@ -21,7 +21,8 @@ pub fn render(
     adds_up(blend, lots) and rules.is_valid(lots, recipe, blend.loads)
   }
 
-  claim wording.is_report(result, lots, recipe, old_blend.loads, verdict)
+  proved require every one in trials { is_priced(one, lots) }
+  claim wording.is_report(result, lots, recipe, old_blend.loads, verdict, trials)
 
   top = headline(verdict)
   match verdict {
@@ -178,11 +179,21 @@ fn misses(recipe: Recipe, blend: Blend) -> List<Text> {
 }
 
 fn trial_bills(trials: [Trial]) -> Text {
+  claim every lots: List<Lot> {
+    if every one in trials { is_priced(one, lots) } {
+      is_table(result, wording.trial_rows(lots, trials))
+    }
+  }
+
   heading: List<Text> = ["Without", "Cheapest bill"]
   lay_out([heading] + trials.map(trial_row), [:left, :right])
 }
 
 fn trial_row(one: Trial) -> List<Text> {
+  claim every lots: List<Lot> {
+    if is_priced(one, lots) { result == wording.trial_row(lots, one) }
+  }
+
   option = one.left_out.option
   caveat = "the search was cut short, so try raising --max-nodes"
   match one.verdict {

@@ -5,7 +5,7 @@
 import ./market { Lot }
 import ./offer { Offer }
 import ./problem { exact_total }
-import ./recipe { Recipe }
+import ./recipe { Limit, Recipe }
 
 // Whole loads, and no more than each seller offers.
 pub spec fn is_on_offer(lots: [Lot], loads: [Int]) -> Bool {
@@ -59,6 +59,31 @@ pub spec fn is_valid(lots: [Lot], recipe: Recipe, loads: [Int]) -> Bool {
     and keeps_contracts(lots, loads)
     and keeps_min_orders(lots, loads)
     and meets_limits(lots, recipe, loads)
+}
+
+// The limits that are set and could be left out, in the order that the report has them.
+pub spec fn optional_limits(recipe: Recipe) -> List<Limit> {
+  if_set(:max_dry, recipe.max_dry is not none)
+    + if_set(:min_strong_fiber, recipe.min_strong_fiber is not none)
+    + if_set(:max_contamination, recipe.max_contamination is not none)
+    + if_set(:max_moisture, recipe.max_moisture is not none)
+    + if_set(:max_seller_share, recipe.max_seller_share is not none)
+}
+
+spec fn if_set(limit: Limit, is_set: Bool) -> List<Limit> {
+  if is_set { [limit] } else { [] }
+}
+
+// All of a recipe but one limit.
+pub spec fn all_but(limit: Limit, recipe: Recipe) -> Recipe {
+  Recipe {
+    min_dry: recipe.min_dry,
+    max_dry: if limit is :max_dry { none } else { recipe.max_dry },
+    min_strong_fiber: if limit is :min_strong_fiber { none } else { recipe.min_strong_fiber },
+    max_contamination: if limit is :max_contamination { none } else { recipe.max_contamination },
+    max_moisture: if limit is :max_moisture { none } else { recipe.max_moisture },
+    max_seller_share: if limit is :max_seller_share { none } else { recipe.max_seller_share },
+  }
 }
 
 // These are for one load of each lot. Each share that a weight is multiplied by makes its units

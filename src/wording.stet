@@ -8,6 +8,7 @@ import ./problem { exact_total }
 import ./recipe { Limit, Recipe }
 import ./rules
 import ./standing { Standing, is_ranking, missed, top_seller }
+import ./trial { Trial }
 
 pub type Row = List<List<u8>>
 
@@ -182,6 +183,31 @@ pub spec fn bill_rows(lots: [Lot], recipe: Recipe, old_loads: [Int], new_bill: I
   if is_comparable { [new_row, old_row, saving] } else { [new_row, old_row + caveat] }
 }
 
+// Only a search that finished gives a plain bill, or says that there's no blend.
+pub spec fn trial_row(lots: [Lot], one: Trial) -> Row {
+  option: List<u8> = match one.left_out {
+    :min_dry => "--dry-tonnes"
+    :max_dry => "--max-dry-tonnes"
+    :min_strong_fiber => "--min-strong-fiber"
+    :max_contamination => "--max-contamination"
+    :max_moisture => "--max-moisture"
+    :max_seller_share => "--max-seller-share"
+  }
+
+  caveat: List<u8> = "the search was cut short, so try raising --max-nodes"
+  match one.verdict {
+    :cheapest(blend) => [option, money(rules.bill(lots, blend.loads))]
+    :best_so_far(blend, _) => [option, "at most " + money(rules.bill(lots, blend.loads)), caveat]
+    :undecided => [option, "not known", caveat]
+    :impossible => [option, "no blend"]
+  }
+}
+
+pub spec fn trial_rows(lots: [Lot], trials: [Trial]) -> List<Row> {
+  heading: Row = ["Without", "Cheapest bill"]
+  [heading] + trials.map(one => trial_row(lots, one))
+}
+
 pub spec fn headline(lots: [Lot], verdict: Verdict) -> List<u8> {
   match verdict {
     :cheapest(_) => "This is the cheapest blend that meets the recipe."
@@ -202,6 +228,7 @@ pub spec fn is_report(
   recipe: Recipe,
   old_loads: [Int],
   verdict: Verdict,
+  trials: [Trial],
 ) -> Bool {
   opaque
   match verdict {
@@ -210,6 +237,11 @@ pub spec fn is_report(
         and is_table(purchases, purchase_rows(lots, blend.loads))
         and is_table(bills, bill_rows(lots, recipe, old_loads, rules.bill(lots, blend.loads)))
         and shows_limits(limits, lots, recipe, blend.loads)
+    }
+    :impossible if not trials.is_empty() => any bills: Text, without: Text {
+      text == headline(lots, verdict) + "\n\n" + bills + "\n" + without
+        and is_table(bills, bill_rows(lots, recipe, old_loads, none))
+        and is_table(without, trial_rows(lots, trials))
     }
     :undecided | :impossible => any bills: Text {
       text == headline(lots, verdict) + "\n\n" + bills
