@@ -81,6 +81,30 @@ It prints:
 
 The old buyer keeps the contracts, but knows nothing of minimum orders or the cap.
 
+### When there's no blend
+The report then shows which limit stands in the way. Each limit that was given, but for `--dry-tonnes`,
+is left out in turn, while the others, the contracts and the minimum orders stay:
+
+    tmp/wastepaper examples/terms.csv --dry-tonnes 200 --max-dry-tonnes 220 --max-seller-share 34 \
+      --min-strong-fiber 70 --max-contamination 2.5 --max-moisture 11
+
+It prints this, and exits with 1:
+
+    No blend of whole loads from these offers meets the recipe.
+
+    Old bill  27,050.00  for a blend that misses the recipe on seller share, minimum orders
+
+    Without              Cheapest bill
+    --max-dry-tonnes          no blend
+    --min-strong-fiber       20,180.00
+    --max-contamination       no blend
+    --max-moisture            no blend
+    --max-seller-share       26,750.00
+
+So it would be enough to give up either the strong fiber or the cap. To see a row's purchases, run the
+command without that option. If a row's search is cut short, the row says so, and has `at most` before
+the best bill that was found, or `not known` if none was.
+
 ### How long it searches
 The search stops after `--max-nodes` branches, which is 100,000 by default. It then prints the best
 blend so far, and the most that a longer search could save. On made-up markets, 40 offers were
@@ -97,6 +121,10 @@ within 0.2% of the least possible bill. The worst was within 5.5%, and one with 
 weights ended with no blend, though it has one. Each seller that's on the cap adds to the time: with
 1,000 offers and a cap of 1%, 10,000 branches took 40 seconds.
 
+When there's no blend, each row of the table is a search of its own, with all of `--max-nodes`. So it
+takes as long as up to five more runs, and nothing is printed until they end. With three rows that had
+a blend, 150 offers took 4 seconds and 1,000 took 90.
+
 ### Exit codes
 | Exit code | Meaning |
 |-|-|
@@ -104,7 +132,7 @@ weights ended with no blend, though it has one. Each seller that's on the cap ad
 | 1 | No blend exists |
 | 2 | An option or the file is wrong, or the folder wastepaper.foreign is missing |
 | 3 | The search was cut short before it found a blend |
-| 4 | The Python module raised an error or gave a wrong answer, or the report couldn't be written |
+| 4 | The Python module raised an error or gave a wrong answer, or the report couldn't be written. A failure for a row of the `Without` table is only logged |
 | 101 | The program or Python's process crashed, and there's no report |
 
 ## How it works
@@ -120,6 +148,8 @@ Contracts and minimum orders narrow each offer's range of loads (src/terms.stet)
 where a fractional blend falls short of a minimum. The cap is a row for each seller (src/cap.stet).
 Those rows are never written out, and src/inverse.stet solves them apart from the rest.
 
+If there's no blend, src/trial.stet has both buyers try again with each limit left out.
+
 ## What's proved
 These hold for any offers and recipe, whatever the floating point gives, in every run that doesn't
 crash or hang. The recipe includes our terms with sellers throughout.
@@ -132,12 +162,17 @@ crash or hang. The recipe includes our terms with sellers throughout.
 - The verdict is "no blend" only if none exists, so a search that's cut short can't wrongly give it.
 - The verdict is "cheapest" only if it is. Otherwise no blend costs less than the bound that's used
   for the saving still to be had. How close that bound comes is only tested.
-- The search never explores more than `--max-nodes` branches, and is only cut short once it has
+- A search never explores more than `--max-nodes` branches, and is only cut short once it has
   explored exactly that many. How long a branch takes isn't proved.
 - It doesn't go round in circles. It isn't cut short if `--max-nodes` is at least twice the number of
   possible purchases, times one more than the number of loads on offer. That's some 100 million for
   the example, and for a long list it's more than the option can hold. That far fewer usually do is
   only tested.
+
+**The limits left out** (`without_each_limit` in src/trial.stet):
+- Each limit that's set, but for the least dry weight, is left out once, in the order of the options.
+- A bill is that of a purchase on offer that keeps all of the recipe but that one limit.
+- Unless that search is cut short, no such purchase is cheaper. It's "no blend" only if there's none.
 
 **The report** (`render` in src/report.stet, in the terms of src/wording.stet and src/standing.stet):
 - Its first line is the verdict's. If it says what a longer search could save, that's the bill less
@@ -151,6 +186,8 @@ crash or hang. The recipe includes our terms with sellers throughout.
   row is for the seller with the most dry weight, or the first in the file of those that tie.
 - Dry weights, and the Blend and Room figures, are the exact ones to the nearest thousandth. Rounding
   never shows a blend as past its limit.
+- Only "no blend" has the `Without` table, with a row for each limit that was left out, if any was. A
+  row has a plain bill or `no blend` only if its search finished.
 
 The proof covers the text of every cell, and the order of the rows and tables. It stops where the
 cells go to a library to be lined up, which is only tested.
@@ -158,10 +195,11 @@ cells go to a library to be lined up, which is only tested.
 **The command** (`run` and `main` in src/main.stet):
 - The old buyer and the search are both given all of the offers that were read from the named file,
   and the recipe that the options give. The search gets the old buyer's answer and `--max-nodes`.
-- Once the options are read, exit codes 0, 1 and 3 are the verdict's, as in the table above, and
-  standard output is the report on that verdict and nothing else.
-- Otherwise it exits with 2 because the file was refused, or with 4 because Python or the printing
-  failed. Unless it was the printing, nothing is printed to standard output.
+- They're asked again only if there's no blend, and then with just one limit left out.
+- Once the options are read, exit codes 0, 1 and 3 are those of the verdict on the whole recipe, as in
+  the table above, and standard output is the report on that verdict and nothing else.
+- Otherwise it exits with 2 because the file was refused, or with 4 because the printing failed, or
+  Python did before the verdict. Unless it was the printing, nothing is printed to standard output.
 
 The proof starts from the options and offers as they've been parsed, and ends at the call to Python.
 
@@ -174,8 +212,10 @@ Python's dry weights have to be exact, and its purchase has to be on offer and k
 - The old buyer's choices, and src/old_buyer.py, which passes it the offers and the recipe.
 - How soon the search finishes. When it's cut short, whether it has found a blend that the old buyer
   didn't, and how close that is to its bound.
+- That a row of the `Without` table that's cut short says what a run without its option would.
 - That nothing crashes, as a sum that overflowed would. That stops the program with no report.
 
 Small markets, with and without terms, are compared with trying every purchase, both in src/plan.tests
 and through the built program in test/small.py. That and test/large.py, with up to 10,000 offers, work
-out every cell of the report again in exact fractions.
+out every cell of the report again in exact fractions, and compare each row of the `Without` table with
+a run without its option.

@@ -29,6 +29,10 @@ expect_exit 0 "$PROGRAM" terms.csv --dry-tonnes 200 --max-seller-share 34 \
   --min-strong-fiber 60 --max-contamination 2.5 --max-moisture 11
 diff "$examples/terms_report.txt" out
 
+expect_exit 1 "$PROGRAM" terms.csv --dry-tonnes 200 --max-dry-tonnes 220 --max-seller-share 34 \
+  --min-strong-fiber 70 --max-contamination 2.5 --max-moisture 11
+diff "$examples/no_blend_report.txt" out
+
 expect_exit 1 "$PROGRAM" offers.csv --dry-tonnes 5000
 expect_text out 'No blend'
 
