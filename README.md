@@ -154,54 +154,58 @@ If there's no blend, src/trial.stet has both buyers try again with each limit le
 These hold for any offers and recipe, whatever the floating point gives, in every run that doesn't
 crash or hang. The recipe includes our terms with sellers throughout.
 
+They're proved of the offers and options as they were read, and the reading is only tested. So spell
+the headings and the sellers exactly. A column headed `Contracted` is ignored with no warning, and its
+contracts aren't kept. Two spellings of a seller are two sellers for the cap, even if they look alike.
+
 **The verdict** (`decide` in src/plan.stet, in the terms of src/rules.stet):
 - The chosen blend is whole loads, never more than a seller offers, and its bill is their sum.
 - It meets every limit of the recipe in exact arithmetic.
 - It takes every contracted load, keeps every minimum order, and has no seller over the cap.
 - If the old blend meets the recipe, a blend is always chosen, and it costs no more.
 - The verdict is "no blend" only if none exists, so a search that's cut short can't wrongly give it.
-- The verdict is "cheapest" only if it is. Otherwise no blend costs less than the bound that's used
-  for the saving still to be had. How close that bound comes is only tested.
+- The verdict is "cheapest" only if it is. If the search is cut short, a longer one can't save more
+  than the report says.
 - A search never explores more than `--max-nodes` branches, and is only cut short once it has
   explored exactly that many. How long a branch takes isn't proved.
-- It doesn't go round in circles. It isn't cut short if `--max-nodes` is at least twice the number of
-  possible purchases, times one more than the number of loads on offer. That's some 100 million for
-  the example, and for a long list it's more than the option can hold. That far fewer usually do is
-  only tested.
+- With enough branches, a search finishes. But the number that's proved to be enough is huge: some
+  100 million for the first example, and more than `--max-nodes` can hold for a long list.
+
+So if a search is cut short and the old blend misses the recipe, you aren't promised a good blend, or
+any. Under a tight cap, even 15 offers can end with none, though one exists. REVIEWS.md has examples.
 
 **The limits left out** (`without_each_limit` in src/trial.stet):
-- Each limit that's set, but for the least dry weight, is left out once, in the order of the options.
-- A bill is that of a purchase on offer that keeps all of the recipe but that one limit.
-- Unless that search is cut short, no such purchase is cheaper. It's "no blend" only if there's none.
+- Each limit that was given, except `--dry-tonnes`, has one row, in the order of the options.
+- A row's bill is that of a purchase on offer that keeps all of the recipe but that one limit.
+- A bill without `at most` is the cheapest such purchase, and a row says `no blend` only if there's none.
 
 **The report** (`render` in src/report.stet, in the terms of src/wording.stet and src/standing.stet):
-- Its first line is the verdict's. If it says what a longer search could save, that's the bill less
-  the bound.
-- Each offer that's bought from has one row, with its own names, loads, dry weight and cost. There
-  are no others but the heading and the total, which is the blend's. The rows have the offers'
-  contracts and minimum orders just when some line has one.
-- Both bills are right to the cent. A saving is shown just when there's a new blend and the old one
-  meets the recipe, and it's the difference. An old blend that misses is shown with just what it misses.
-- Every limit that the recipe sets is listed once, tightest first, to a millionth of the limit. The cap's
-  row is for the seller with the most dry weight, or the first in the file of those that tie.
+- The headline states the verdict.
+- The purchases list just the offers that we buy from, each once, with the right names, loads, dry
+  weight and cost, and then the right total. Contracts and minimum orders are shown if any line has one.
+- Both bills are right to the cent. Their difference is shown as a saving when there's a new blend and
+  the old one meets the recipe, and only then. An old blend that misses is shown with what it misses.
+- With a blend, every limit of the recipe is listed once, tightest first. Tightness is compared to a
+  millionth. The cap's row is for the seller with the most dry weight, or the first in the file of those
+  that tie.
 - Dry weights, and the Blend and Room figures, are the exact ones to the nearest thousandth. Rounding
   never shows a blend as past its limit.
-- Only "no blend" has the `Without` table, with a row for each limit that was left out, if any was. A
-  row has a plain bill or `no blend` only if its search finished.
+- The `Without` table follows "no blend" if there's a limit to leave out, and never any other verdict.
 
 The proof covers the text of every cell, and the order of the rows and tables. It stops where the
 cells go to a library to be lined up, which is only tested.
 
 **The command** (`run` and `main` in src/main.stet):
 - The old buyer and the search are both given all of the offers that were read from the named file,
-  and the recipe that the options give. The search gets the old buyer's answer and `--max-nodes`.
+  and the recipe that the options give. The search gets the old blend to beat, and `--max-nodes`.
 - They're asked again only if there's no blend, and then with just one limit left out.
-- Once the options are read, exit codes 0, 1 and 3 are those of the verdict on the whole recipe, as in
-  the table above, and standard output is the report on that verdict and nothing else.
-- Otherwise it exits with 2 because the file was refused, or with 4 because the printing failed, or
-  Python did before the verdict. Unless it was the printing, nothing is printed to standard output.
+- Once the options are accepted, a run ends in one of these ways:
+  - It prints the report and nothing else, and exits with 0, 1 or 3, as in the table of exit codes.
+  - The file is refused. It exits with 2, and there's no report.
+  - Python fails before there's a verdict. It exits with 4, and there's no report.
+  - The report can't be written in full. It exits with 4.
 
-The proof starts from the options and offers as they've been parsed, and ends at the call to Python.
+Nothing is proved of the Python code.
 
 ## What's checked on every run
 Python's dry weights have to be exact, and its purchase has to be on offer and keep the contracts.
@@ -210,9 +214,9 @@ Python's dry weights have to be exact, and its purchase has to be on offer and k
 - Parsing the file and the options, refusing a contract that can't be kept, the exit code for a wrong
   option, and the wording of errors.
 - The old buyer's choices, and src/old_buyer.py, which passes it the offers and the recipe.
-- How soon the search finishes. When it's cut short, whether it has found a blend that the old buyer
-  didn't, and how close that is to its bound.
-- That a row of the `Without` table that's cut short says what a run without its option would.
+- How soon the search finishes, and how good its blend is when it's cut short.
+- That a row of the `Without` table only says "cut short" after using all of `--max-nodes`, and then
+  has the bill that a run without its option would.
 - That nothing crashes, as a sum that overflowed would. That stops the program with no report.
 
 Small markets, with and without terms, are compared with trying every purchase, both in src/plan.tests
