@@ -67,3 +67,51 @@ README.md or NOTES.md allows each of these, but they could hurt a user. The wors
 7. **Killing Python while the `Without` table is searched loses the verdict.** The run exits with 101
    and prints no report, though "no blend" was already settled. README.md allows that for a crash, but
    rule 10 of NOTES.md says that the table never changes the exit code.
+
+## 2027-01-07, at ffaacaa
+I found no new bug, and three more cases for the owner. The code is as it was for the review above, so
+its bug and its seven cases are still open.
+
+Tried, on the built program, where that review didn't look:
+- 40 files as people and spreadsheets write them: ditto and inch marks, thousands separators, rows of
+  bare commas, `#1` as a name, a byte-order mark before `contracted`, and figures past 64 bits.
+- 1,800 markets of 2 to 150 offers, for time and wide gaps. They had all-or-nothing lots, standard
+  trucks, placeholder prices, supplies of up to a million, and small orders under a cap. With no cap,
+  the only ones left undecided asked for an exact dry weight.
+- 5,000 markets that mix the least and greatest figures with ties, terms and caps from 0 to 100. None
+  crashed. The old buyer coped with 50,000 offers, and with 2,000 of a million loads each.
+- A stray decimal.py and wastepaper.py in the folder and on PYTHONPATH, an empty environment, and the
+  program linked, moved or fed its own report. 40 runs at once gave the same report.
+- Replacing the file during a search, and pausing the run for 40 seconds, which changed nothing.
+  Interrupting or killing the program left no Python process behind.
+
+### For the owner to decide
+The worst is first. `H` is the heading above.
+
+1. **Two ditto marks swallow a line of the file, with no warning.** In a file that's typed by hand:
+
+       printf '%s\n' $H,contracted,notes 'Ames,mixed,5,20,1000,10,40,3,,call first' \
+         'Birch,mixed,5,20,1100,10,40,3,,"' 'County,news,5,20,1900,10,40,3,3,"' > ditto.csv
+       tmp/main ditto.csv --dry-tonnes 50
+
+   The "cheapest blend" is 3,000.00, with none of County's three contracted loads. With `same` for
+   each mark, it's those three loads, for 5,700.00. At `--dry-tonnes 200` it says that no blend exists,
+   though 15,100.00 buys one. Marks under `grade` gave one seller the next seller's price. This is
+   legal CSV, in which all between the two marks is one cell, so I don't call it a bug. Should a cell
+   that holds what looks like a line of offers be refused, or the report say how many offers were read?
+2. **A smaller order can get no blend where a larger one does.** Unlike the cases above, this needs
+   neither an even split nor `--max-dry-tonnes`:
+
+       { echo $H; for i in $(seq 40); do t=$((15+i*3%10)) s=$((30+i*11%60))
+         echo S$i,mixed,5,$t,$((t*(30+s))),10,$s,2
+       done; } > forty.csv
+       tmp/main forty.csv --dry-tonnes 200 --min-strong-fiber 70 --max-seller-share 5
+
+   It exits with 3, as it does for 250 and 350 t. For 400 t it finds a blend for 92,566.00 in 7 seconds,
+   which would do for all three. README.md allows this, and here its advice works: `--max-nodes 1000000`
+   finds 93,308.00 in a minute. Two random markets of 100 offers did likewise, at caps of 5% and 10%.
+   Whoever fixes the bug above should try this too.
+3. **A point that's meant to separate thousands is taken as a decimal point.** In examples/offers.csv,
+   write Ames's price of 1290 as `1.290`. With `--dry-tonnes 100`, the cheapest blend is six of its
+   loads, for 7.74. NOTES.md says that a figure with too many places is refused, but extra places that
+   are zeros get through. Nothing is rounded, and the bill shows the slip. Should they be refused too?
