@@ -1,3 +1,6 @@
+import random
+import unicode
+
 const header =
   "seller,grade,loads,tonnes_per_load,price_per_load,moisture,strong_fiber,contamination\n"
 
@@ -102,4 +105,34 @@ test "a contract that can't be kept is refused" {
 test "so is either column, if it's there twice" {
   name = each("contracted", "min_order")
   expect refusal("{with_terms.trim()},{name}\n{line},,,\n") == "{name}: appears twice, on line 1"
+}
+
+// Spells a heading with letters in either case, and with what isn't a letter or a digit around
+// them.
+fn respelled(column: Str, seed: u32) -> Text {
+  var rng = random.new(seed), heading = ""
+  marks = [" ", "\t", "\n", "_", "-", ".", "*", "#", "\u{a0}", "\u{2013}", "\u{200b}", "\u{feff}"]
+  for letter in column.replace("_", "").chars {
+    if rng.below(8) == 0 { heading.add(marks[rng.below(marks.size)]) }
+    heading.push_char(if rng.below(8) == 0 { unicode.upper_char(letter) } else { letter })
+  }
+
+  while rng.below(2) == 0 { heading.add(marks[rng.below(marks.size)]) }
+  heading
+}
+
+test "however a column's heading is spelled, it's read or the file is refused for it" {
+  names = csv.column_names<Offer>()
+  cells = "A,OCC,5,20,900,10,50,1,2,3"
+  right = read_all("{names.join(",")}\n{cells}\n")
+  for column in names {
+    for seed in 0..300 {
+      headings = names.map(name => {
+        if name == column { "\"{respelled(name, u32(seed))}\"" } else { Text(name) }
+      })
+
+      text = "{headings.join(",")}\n{cells}\n"
+      expect refusal(text).starts_with("{column}: ") or read_all(text) == right
+    }
+  }
 }
