@@ -58,7 +58,8 @@
 - A row has the answer of a run without that option, so it has its own old blend to beat, and all of
   `--max-nodes` to itself. If the old buyer fails for a row, that's said on standard error, and the row
   is searched with no blend to beat.
-- Other columns are ignored. A file is refused if it has one of the README's columns twice.
+- A file is refused if it has one of the README's columns twice. A near miss of `contracted` or
+  `min_order` is refused even if the right heading is there too. Letters and digits of any script count.
 - The file has to be UTF-8. Spaces around a cell are dropped, but a quoted cell can't have any outside
   its quotes.
 - One bad line refuses the whole file. A figure with too many places is refused, and not rounded.

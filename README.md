@@ -48,6 +48,10 @@ Only `--dry-tonnes` is required. The offers are a CSV file with these columns:
 | `contracted` | Optional: how many of the loads we must buy, even if they're dear or more than we need |
 | `min_order` | Optional: we buy either nothing from this line, or at least this many loads |
 
+Other columns are ignored. But a file is refused for a heading such as `Contracted` or `Min order`, which
+only differs from `contracted` or `min_order` in case, or in what isn't a letter or a digit. One with
+other letters or digits, such as `contract` or `minimum order`, is still ignored with no warning.
+
 ### Our terms with sellers
 `contracted` and `min_order` are whole numbers up to 1,000,000, and an empty cell means 0. Contracted
 loads count toward the minimum. With `--max-seller-share PERCENT`, no seller supplies more than that
@@ -155,8 +159,7 @@ These hold for any offers and recipe, whatever the floating point gives, in ever
 crash or hang. The recipe includes our terms with sellers throughout.
 
 They're proved of the offers and options as they were read, and the reading is only tested. So spell
-the headings and the sellers exactly. A column headed `Contracted` is ignored with no warning, and its
-contracts aren't kept. Two spellings of a seller are two sellers for the cap, even if they look alike.
+the sellers exactly. Two spellings of a seller are two sellers for the cap, even if they look alike.
 
 **The verdict** (`decide` in src/plan.stet, in the terms of src/rules.stet):
 - The chosen blend is whole loads, never more than a seller offers, and its bill is their sum.

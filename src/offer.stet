@@ -1,5 +1,6 @@
 // What the sellers offer, as it's read from a CSV file.
 import csv
+import unicode
 
 pub type Money = Decimal(2)
 pub type Tonnes = Decimal(3)
@@ -35,24 +36,58 @@ pub Offer is csv.Csv
 
 pub fn Offer.has_terms(self) -> Bool { (@contracted else 0) > 0 or (@min_order else 0) > 0 }
 
+const optional_columns: [Str] = ["contracted", "min_order"]
+
 pub fn read_all(text: Str) -> List<Offer> {
-  refuse_repeated_columns(text)
+  var header = csv.reader(text, ',')
+  if header.next() {
+    refuse_repeated_columns(header)
+    refuse_near_misses(header)
+  }
+
   options = csv.Options {
     header_rules: csv.HeaderRules { duplicate_names: :first },
     max_row_bytes: text.size,
   }
 
-  records = csv.RecordOptions { allow_missing: ["contracted", "min_order"], trim_cells: true }
+  records = csv.RecordOptions { allow_missing: optional_columns, trim_cells: true }
   csv.decode_with<Offer>(text, options, records: records)
 }
 
 // Other columns may share a name, but there's no telling which of two prices is meant.
-fn refuse_repeated_columns(text: Str) {
-  var header = csv.reader(text, ',')
-  if not header.next() { return }
+fn refuse_repeated_columns(header: csv.Reader) {
   for column in csv.column_names<Offer>() {
     if header.row.count(name => name.trim() == column) > 1 {
       fail csv.RecordError { column, line: header.line, message: "appears twice" }
     }
   }
+}
+
+// What `trim_cells` drops. A heading with any other space around it isn't taken for its column.
+const padding = ascii_set(" \t")
+
+// A misspelled optional column would be ignored like any other, and our terms with it.
+fn refuse_near_misses(header: csv.Reader) {
+  for heading in header.row {
+    for column in optional_columns {
+      if heading.trim_chars(padding) != column and essence(heading) == essence(column) {
+        fail csv.RecordError {
+          column,
+          line: header.line,
+          message: "must be spelled exactly this way",
+          hint: "not '{heading}'",
+        }
+      }
+    }
+  }
+}
+
+// A heading's letters and digits, without their case.
+fn essence(heading: Str) -> Text {
+  var kept = ""
+  for char in unicode.fold_simple(heading).chars {
+    if unicode.is_letter(char) or unicode.is_digit(char) { kept.push_char(char) }
+  }
+
+  kept
 }

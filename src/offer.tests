@@ -1,5 +1,4 @@
 import random
-import unicode
 
 const header =
   "seller,grade,loads,tonnes_per_load,price_per_load,moisture,strong_fiber,contamination\n"
@@ -135,4 +134,14 @@ test "however a column's heading is spelled, it's read or the file is refused fo
       expect refusal(text).starts_with("{column}: ") or read_all(text) == right
     }
   }
+}
+
+test "a near miss is refused even beside the right heading, or with no offers" {
+  expect refusal("{with_terms.trim()},MIN-ORDER\n")
+    == "min_order: must be spelled exactly this way (not 'MIN-ORDER'), on line 1"
+}
+
+test "a heading with other letters or digits is still ignored" {
+  name = each("contracted_2026", "contract", "min_orders", "minimum order", "contractedé", "Loads")
+  expect read_all(with_columns([(8, name)])) == read_all(with_columns([]))
 }
