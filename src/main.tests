@@ -471,3 +471,43 @@ test "a term's heading that's spelled as in the report is refused, with the righ
     """)
   expect_refusal("--dry-tonnes 40", right)
 }
+
+test "a seller's lines count together, however its spaces and accents are typed" {
+  list("""
+    seller,grade,loads,tonnes_per_load,price_per_load,moisture,strong_fiber,contamination
+    Ames Recycling,mixed,5,20,1000,10,40,3
+    Ames\u{a0} Recycling\u{a0},news,5,20,1100,10,40,3
+    Mu\u{308}ller,mixed,1,20,1200,10,40,3
+    M\u{fc}ller,news,5,20,1300,10,40,3
+    Birch,mixed,5,20,2000,10,40,3
+    """)
+  expect run_with("offers.csv --dry-tonnes 90 --max-seller-share 40") == 0
+  expect Stdout.out == """
+    This is the cheapest blend that meets the recipe.
+
+    Seller          Grade  Loads  Offered  Dry tonnes      Cost
+    Ames Recycling  mixed      2        5      36.000  2,000.00
+    M\u{fc}ller          mixed      1        1      18.000  1,200.00
+    M\u{fc}ller          news       1        5      18.000  1,300.00
+    Birch           mixed      1        5      18.000  2,000.00
+    Total                      5               90.000  6,500.00
+
+    New bill  6,500.00
+    Old bill  5,000.00  for a blend that misses the recipe on seller share
+
+    Tightest limits first                 Recipe     Blend     Room
+    dry weight, at least                90.000 t  90.000 t  0.000 t
+    share from Ames Recycling, at most  40.000 %  40.000 %  0.000 %
+
+    """
+}
+
+test "a seller that's left blank is refused, with its line" {
+  list("""
+    seller,grade,loads,tonnes_per_load,price_per_load,moisture,strong_fiber,contamination
+    Ames,mixed,5,20,1000,10,40,3
+    {each("", " ", "\u{a0}\u{3000}")},news,5,20,1100,10,40,3
+    Birch,mixed,5,20,2000,10,40,3
+    """)
+  expect_refusal("--dry-tonnes 70 --max-seller-share 50", "line 3")
+}
