@@ -145,3 +145,43 @@ test "a heading with other letters or digits is still ignored" {
   name = each("contracted_2026", "contract", "min_orders", "minimum order", "contractedé", "Loads")
   expect read_all(with_columns([(8, name)])) == read_all(with_columns([]))
 }
+
+// Unicode's White_Space characters.
+const spaces = "\t\n\u{b}\u{c}\r \u{85}\u{a0}\u{1680}\u{2000}\u{2001}\u{2002}\u{2003}\u{2004}"
+  + "\u{2005}\u{2006}\u{2007}\u{2008}\u{2009}\u{200a}\u{2028}\u{2029}\u{202f}\u{205f}\u{3000}"
+
+// Each letter has all of its spellings, with the composed one first. No two letters are the same.
+const letters: List<List<Text>> = [
+  ["u"],
+  ["U"],
+  ["\u{fc}", "u\u{308}"],
+  ["\u{c5}", "A\u{30a}", "\u{212b}"],
+  ["\u{1ec7}", "e\u{323}\u{302}", "e\u{302}\u{323}", "\u{ea}\u{323}"],
+  ["\u{d55c}", "\u{1112}\u{1161}\u{11ab}"],
+  ["\u{fb01}"],
+]
+
+fn some_spaces(edit rng: random.Rng, least: Int) -> Text {
+  choices = spaces.char_list()
+  List.filled_by(least + rng.below(3), _ => "{choices[rng.below(choices.size)]}").join("")
+}
+
+test "a seller is read as its plain name however that's typed, and refused if it has none" {
+  for seed in 0..1_000 {
+    var rng = random.new(u64(seed)), words = List<Text>(), typed = ""
+    for _ in 0..rng.below(4) {
+      typed.add(some_spaces(edit rng, least: if words.is_empty() { 0 } else { 1 }))
+      word = List.filled_by(1 + rng.below(3), _ => letters[rng.below(letters.size)])
+      for spellings in word { typed.add(spellings[rng.below(spellings.size)]) }
+      words.push(word.map(spellings => spellings[0]).join(""))
+    }
+
+    typed.add(some_spaces(edit rng, least: 0))
+    text = "{header}\"{typed}\",OCC,1,20,900,10,50,1\n"
+    if words.is_empty() {
+      expect refusal(text) == "seller: can't be blank, on line 2"
+    } else {
+      expect read_all(text)[0].seller == words.join(" ")
+    }
+  }
+}

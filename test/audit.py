@@ -10,6 +10,7 @@ import os
 import re
 import subprocess
 import sys
+import unicodedata
 from collections import Counter, namedtuple
 from decimal import Decimal
 from fractions import Fraction
@@ -54,6 +55,10 @@ def terms(offer):
     return int(offer.contracted or 0), int(offer.min_order or 0)
 
 
+def seller(offer):
+    return unicodedata.normalize("NFC", " ".join(offer.seller.split()))
+
+
 class Blend:
     def __init__(self, offers, loads):
         self.bill = self.dry = wet = strong = dirt = Fraction(0)
@@ -66,7 +71,7 @@ class Blend:
             its_dry = bought * tonnes * (1 - moisture / 100)
             self.bill += bought * price
             self.dry += its_dry
-            self.by_seller[offer.seller] += its_dry
+            self.by_seller[seller(offer)] += its_dry
             wet += bought * tonnes
             strong += its_dry * its_strong
             dirt += its_dry * its_dirt
@@ -119,7 +124,7 @@ def purchase_rows(offers, loads, blend):
         if bought:
             part = Blend([offer], [bought])
             counts = [f"{count:,}" for count in (bought, int(offer.loads), *(terms(offer) if has_terms else []))]
-            rows.append([offer.seller, f"G{index}", *counts, shown(part.dry, 3), shown(part.bill, 2)])
+            rows.append([seller(offer), f"G{index}", *counts, shown(part.dry, 3), shown(part.bill, 2)])
     return rows + [["Total", f"{sum(loads):,}", shown(blend.dry, 3), shown(blend.bill, 2)]]
 
 
@@ -158,14 +163,14 @@ def without_row(option, result):
 
 def run_program(offers, recipe, max_nodes):
     # The columns aren't in the README's order, and one of them is to be ignored.
-    with open("offers.csv", "w", newline="") as file:
+    with open("offers.csv", "w", newline="", encoding="utf-8") as file:
         writer = csv.DictWriter(file, sorted(["grade", "note", *Offer._fields]))
         writer.writeheader()
         for index, offer in enumerate(offers):
             writer.writerow({"grade": f"G{index}", "note": "1", **offer._asdict()})
     options = [word for option, limit in recipe.items() for word in (f"--{option}", limit)]
     command = [os.environ["PROGRAM"], "offers.csv", "--max-nodes", str(max_nodes), *options]
-    done = subprocess.run(command, capture_output=True, text=True)
+    done = subprocess.run(command, capture_output=True, encoding="utf-8")
     assert done.stderr == "", done.stderr
     return done.returncode, done.stdout
 

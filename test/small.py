@@ -14,7 +14,14 @@ sys.dont_write_bytecode = True
 from audit import Blend, Offer, audit, left_out, shown, terms
 
 markets, seed = map(int, sys.argv[1:] or [120, 1])
-rng = random.Random(seed)
+rng, spelling = random.Random(seed), random.Random(seed)
+
+# Three sellers, each with the ways that its name may be typed.
+SELLERS = [
+    ["M\xfcller", "Mu\u0308ller", "M\xfcller\xa0"],
+    ["m\xfcller", "\u3000mu\u0308ller"],
+    ["Birch Street", "Birch  Street", "Birch\u202fStreet", "Birch\t\nStreet"],
+]
 
 
 def figure(low, high, places, extremes):
@@ -40,7 +47,7 @@ def with_terms(offer):
     loads = int(offer.loads)
     contracted = rng.choice([0, 0, rng.randint(0, loads)])
     min_order = rng.choice([0, rng.randint(0, loads + (not contracted))])
-    seller = rng.choice(["Ames", "ames", "Birch Street"])
+    seller = spelling.choice(rng.choice(SELLERS))
     return offer._replace(contracted=str(contracted or ""), min_order=str(min_order), seller=seller)
 
 
