@@ -4,6 +4,8 @@
 - What should a row of the `Without` table say if its search is cut short? The ticket has only the
   cheapest bill or `no blend`, and either could then break rule 4 or 5. Here the row says `at most` and
   the best bill found, or `not known` if it found none, and then that it was cut short.
+- Should invisible characters, such as the zero-width space U+200B, be dropped from a seller's name?
+  Unicode doesn't count them as spaces, so here they stay, and can still make one seller count as two.
 
 ## Rules that must always hold
 1. We buy whole loads, and never more of them than a seller offers.
@@ -21,6 +23,7 @@
 9. A bill in the `Without` table is that of a purchase on offer that keeps all of the recipe but that
    row's limit. Rules 4 and 5 hold for each row too.
 10. Only the answer that no blend exists has that table, and the table never changes the exit code.
+11. Lines whose sellers read the same count together for the cap.
 
 ## Other rules
 - A recipe has a least dry weight. It may have a greatest dry weight, a least share of strong fiber,
@@ -34,8 +37,9 @@
   limit and bill, and toward their line's minimum order. A minimum above `loads` rules the line out.
 - A file is refused for a contract that can't be kept: one above `loads`, or one on a line whose
   minimum is above `loads`.
-- Lines count together for the cap if their sellers are exactly the same, so "Ames" isn't "ames".
-  We buy more than we need if that's the cheapest way to keep a minimum order or the cap.
+- Sellers read the same if their names are equal once they're read as README.md says, so "Ames" isn't
+  "ames". A space there is any of Unicode's White_Space characters, which include tabs and line breaks.
+- We buy more than we need if that's the cheapest way to keep a minimum order or the cap.
 - A blend that's exactly on a limit meets it.
 - A limit's tightness is its room as a share of the limit itself. Limits that tie to a millionth are
   in the order of the options, with the cap last. A maximum of 0 counts as tight, and a minimum of 0
@@ -46,7 +50,7 @@
   0, even one that we don't buy from.
 - The report rounds weights and shares to three places, with a half going up. So a room of 0.000 may
   be slightly more, and the rows' dry weights may not quite add up to the total.
-- A control character in a seller's name or a grade is shown as U+FFFD.
+- A control character in a grade, or one that isn't a space in a seller's name, is shown as U+FFFD.
 - The old buyer starts with the contracted loads, and never gives those up. It knows nothing of
   `--max-dry-tonnes`, minimum orders or the cap, and only patches with loads that meet every quality
   limit by themselves. It keeps a load if giving it up would leave the order short.

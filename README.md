@@ -39,7 +39,7 @@ Only `--dry-tonnes` is required. The offers are a CSV file with these columns:
 
 | Column | What it holds |
 |-|-|
-| `seller`, `grade` | Names, for the report |
+| `seller`, `grade` | Names, for the report. A blank seller is refused |
 | `loads` | How many truckloads are on offer |
 | `tonnes_per_load` | One load's delivered weight, to the kilogram |
 | `price_per_load` | One load's delivered price, to the cent |
@@ -51,6 +51,12 @@ Only `--dry-tonnes` is required. The offers are a CSV file with these columns:
 Other columns are ignored. But a file is refused for a heading such as `Contracted` or `Min order`, which
 only differs from `contracted` or `min_order` in case, or in what isn't a letter or a digit. One with
 other letters or digits, such as `contract` or `minimum order`, is still ignored with no warning.
+
+A seller's name is read with every Unicode space made a plain one, each run of spaces made one, the ends
+trimmed and accents composed (NFC). The cap and the report use that name. Any other difference still
+makes two sellers: case, punctuation, a look-alike letter from another alphabet, or an invisible
+character that Unicode doesn't count as a space, such as the zero-width U+200B. A word or a sign for
+"ditto" is taken as a name.
 
 ### Our terms with sellers
 `contracted` and `min_order` are whole numbers up to 1,000,000, and an empty cell means 0. Contracted
@@ -158,8 +164,8 @@ If there's no blend, src/trial.stet has both buyers try again with each limit le
 These hold for any offers and recipe, whatever the floating point gives, in every run that doesn't
 crash or hang. The recipe includes our terms with sellers throughout.
 
-They're proved of the offers and options as they were read, and the reading is only tested. So spell
-the sellers exactly. Two spellings of a seller are two sellers for the cap, even if they look alike.
+They're proved of the offers and options as they were read, and the reading is only tested. That
+includes which headings are refused, and which sellers' names read the same.
 
 **The verdict** (`decide` in src/plan.stet, in the terms of src/rules.stet):
 - The chosen blend is whole loads, never more than a seller offers, and its bill is their sum.

@@ -13,8 +13,10 @@ pub type Price = Money where 0 <= it <= 1_000_000_000, "must be from 0 to 1,000,
 pub type Share = Percent where 0 <= it <= 100, "must be from 0 to 100"
 pub type Moisture = Percent where 0 <= it < 100, "must be at least 0 and below 100"
 
+pub type SellerName = Text where not unicode.trim(it).is_empty(), "can't be blank"
+
 pub data Offer {
-  seller: Text,
+  seller: SellerName,
   grade: Text,
   loads: Loads,
   tonnes_per_load: LoadWeight,
@@ -51,8 +53,13 @@ pub fn read_all(text: Str) -> List<Offer> {
   }
 
   records = csv.RecordOptions { allow_missing: optional_columns, trim_cells: true }
-  csv.decode_with<Offer>(text, options, records: records)
+  var offers = csv.decode_with<Offer>(text, options, records: records)
+  for edit offer in offers { offer.seller = plain_name(offer.seller) }
+  offers
 }
+
+// Gives names that read the same one spelling, since the cap and the report compare their bytes.
+fn plain_name(typed: SellerName) -> SellerName { unicode.nfc(unicode.words(typed).join(" ")) }
 
 // Other columns may share a name, but there's no telling which of two prices is meant.
 fn refuse_repeated_columns(header: csv.Reader) {

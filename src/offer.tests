@@ -185,3 +185,8 @@ test "a seller is read as its plain name however that's typed, and refused if it
     }
   }
 }
+
+test "a row of bare commas is still skipped, and a grade is left as it's typed" {
+  expect read_all("{header},,,,,,,\nA,O\u{a0} CC,1,20,900,10,50,1\n").map(offer => offer.grade)
+    == ["O\u{a0} CC"]
+}
