@@ -511,3 +511,40 @@ test "a seller that's left blank is refused, with its line" {
     """)
   expect_refusal("--dry-tonnes 70 --max-seller-share 50", "line 3")
 }
+
+test "two ditto marks that would swallow a line are refused, with the first one's line" {
+  list("""
+    seller,grade,loads,tonnes_per_load,price_per_load,moisture,strong_fiber,contamination,contracted,notes
+    Ames,mixed,5,20,1000,10,40,3,,call first
+    Birch,mixed,5,20,1100,10,40,3,,"
+    County,news,5,20,1900,10,40,3,3,"
+    """)
+  expect_refusal("--dry-tonnes 50", "line 3")
+}
+
+test "a note may still have several lines, or many commas" {
+  list("""
+    seller,grade,loads,tonnes_per_load,price_per_load,moisture,strong_fiber,contamination,contracted,contracted_2026,notes
+    Ames,mixed,5,20,1000,10,40,3,,4,"call first,
+    and ask about bales, wire, pallets, tarps, hours, gates"
+    Birch,mixed,5,20,1100,10,40,3,,2,"1, 2, 3, 4, 5, 8, 9, 10 May"
+    County,news,5,20,1900,10,40,3,2,5,
+    """)
+  expect run_with("offers.csv --dry-tonnes 50") == 0
+  expect Stdout.out == """
+    This is the cheapest blend that meets the recipe.
+
+    Seller  Grade  Loads  Offered  Contracted  Min order  Dry tonnes      Cost
+    Ames    mixed      1        5           0          0      18.000  1,000.00
+    County  news       2        5           2          0      36.000  3,800.00
+    Total              3                                      54.000  4,800.00
+
+    New bill  4,800.00
+    Old bill  4,800.00
+    Saving        0.00
+
+    Tightest limits first    Recipe     Blend     Room
+    dry weight, at least   50.000 t  54.000 t  4.000 t
+
+    """
+}
