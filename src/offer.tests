@@ -190,3 +190,26 @@ test "a row of bare commas is still skipped, and a grade is left as it's typed" 
   expect read_all("{header},,,,,,,\nA,O\u{a0} CC,1,20,900,10,50,1\n").map(offer => offer.grade)
     == ["O\u{a0} CC"]
 }
+
+test "wherever ditto marks are typed, every line is read as an offer or the file is refused" {
+  var accepted = 0
+  for seed in 0..3_000 {
+    var rng = random.new(u64(seed))
+    notes = rng.below(3)
+    heading = header.trim() + ",note".repeat(notes)
+    typed = [heading] + List.filled(4, line + ",late".repeat(notes))
+    var rows = typed.map(row => row.split(',').map(cell => Text(cell)))
+    column = rng.below(rows[0].size)
+    for _ in 0..rng.below(5) {
+      at = if rng.below(4) == 0 { rng.below(rows[0].size) } else { column }
+      rows[rng.below(rows.size)][at] = "\""
+    }
+
+    text = rows.map(row => row.join(",")).join(["\n", "\r\n"][seed % 2])
+    offers = read_all(text) catch _ { continue }
+    expect offers.size == 4
+    accepted += 1
+  }
+
+  expect accepted >= 500
+}
