@@ -66,6 +66,8 @@
   `min_order` is refused even if the right heading is there too. Letters and digits of any script count.
 - The file has to be UTF-8. Spaces around a cell are dropped, but a quoted cell can't have any outside
   its quotes.
+- A cell that's refused for its line break and commas may be a heading, and the break may be LF or CR.
+  The error has the line where that cell begins. Any other has the line where its row begins.
 - One bad line refuses the whole file. A figure with too many places is refused, and not rounded.
 - An offer's strong fiber and contamination can't add up to over 100%, its moisture has to be below
   100%, and its price can't be negative.

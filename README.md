@@ -58,6 +58,10 @@ makes two sellers: case, punctuation, a look-alike letter from another alphabet,
 character that Unicode doesn't count as a space, such as the zero-width U+200B. A word or a sign for
 "ditto" is taken as a name.
 
+Two ditto marks (`"`) would make one cell of all that's between them. So a file is refused if any cell
+has both a line break and seven or more commas, even if it's a real note. A note of several lines with
+fewer commas is accepted, and ditto marks are never read as "the same as above".
+
 ### Our terms with sellers
 `contracted` and `min_order` are whole numbers up to 1,000,000, and an empty cell means 0. Contracted
 loads count toward the minimum. With `--max-seller-share PERCENT`, no seller supplies more than that
@@ -165,7 +169,7 @@ These hold for any offers and recipe, whatever the floating point gives, in ever
 crash or hang. The recipe includes our terms with sellers throughout.
 
 They're proved of the offers and options as they were read, and the reading is only tested. That
-includes which headings are refused, and which sellers' names read the same.
+includes which headings and cells are refused, and which sellers' names read the same.
 
 **The verdict** (`decide` in src/plan.stet, in the terms of src/rules.stet):
 - The chosen blend is whole loads, never more than a seller offers, and its bill is their sum.

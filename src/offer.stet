@@ -41,6 +41,7 @@ pub fn Offer.has_terms(self) -> Bool { (@contracted else 0) > 0 or (@min_order e
 const optional_columns: [Str] = ["contracted", "min_order"]
 
 pub fn read_all(text: Str) -> List<Offer> {
+  refuse_swallowed_lines(text)
   var header = csv.reader(text, ',')
   if header.next() {
     refuse_repeated_columns(header)
@@ -60,6 +61,34 @@ pub fn read_all(text: Str) -> List<Offer> {
 
 // Gives names that read the same one spelling, since the cap and the report compare their bytes.
 fn plain_name(typed: SellerName) -> SellerName { unicode.nfc(unicode.words(typed).join(" ")) }
+
+// The commas in a line that has just the required columns.
+const commas_per_line = 7
+
+// Two ditto marks quote all that's between them, so whole lines would be read as one cell.
+fn refuse_swallowed_lines(text: Str) {
+  var rows = csv.reader(text, ',')
+
+  // A row that can't be parsed is left to the decoder, which may have an earlier fault to report.
+  while rows.next() catch _ { false } {
+    var line = Int(rows.line)
+    for cell in rows.row {
+      if (cell.has('\n') or cell.has('\r')) and cell.count(",") >= commas_per_line {
+        fail SwallowedLine { line }
+      }
+
+      line += cell.count("\n")
+    }
+  }
+}
+
+pub type SwallowedLine { line: Int }
+
+pub SwallowedLine is Shown {
+  fn text(self) -> LogLine {
+    "a cell seems to hold a line of offers between two ditto marks, on line {@line}"
+  }
+}
 
 // Other columns may share a name, but there's no telling which of two prices is meant.
 fn refuse_repeated_columns(header: csv.Reader) {

@@ -213,3 +213,18 @@ test "wherever ditto marks are typed, every line is read as an offer or the file
 
   expect accepted >= 500
 }
+
+const swallowed = "a cell seems to hold a line of offers between two ditto marks"
+
+test "a cell with a line break is refused from seven commas up, with the line where it begins" {
+  end = each("\n", "\r\n")
+  start = "{header.trim()},note,note{end}{end}{line},\"wet,{end}{end}late\""
+  line_break = each("\n", "\r\n", "\r")
+  expect refusal("{start},\",,,{line_break},,,\"") == "accepted"
+  expect refusal("{start},\",,,{line_break},,,,\"") == "{swallowed}, on line 5"
+}
+
+test "a file's first bad figure is still reported before a later stray quote" {
+  expect refusal("{header}A,OCC,x,20,900,10,50,1\nB,12\" bales,1,20,900,10,50,1\n")
+    == "loads: must be a whole number, on line 2"
+}
