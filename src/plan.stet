@@ -29,6 +29,11 @@ pub fn decide(lots: [Lot], recipe: Recipe, old_loads: [Int], max_nodes: Int) -> 
       and adds_up(blend, lots)
   }
 
+  // We're never told to take free loads that we could do without.
+  claim if result is :cheapest(blend) | :best_so_far(blend, _) {
+    not rules.has_spare_free_loads(lots, recipe, blend.loads)
+  }
+
   // If the old blend is valid, there's always a blend, and it costs no more.
   claim if is_valid(lots, recipe, old_loads) {
     result is :cheapest(blend) | :best_so_far(blend, _) and blend.cents <= bill(lots, old_loads)

@@ -41,6 +41,18 @@ fn model_bill(offers: [Offer], recipe: Recipe, loads: [Int]) -> i128? {
   bill
 }
 
+// Taking fewer loads from one line has to miss the recipe, unless they cost something.
+fn expect_no_spare_free_loads(offers: [Offer], recipe: Recipe, loads: [Int]) {
+  for at, offer in offers {
+    if offer.price_per_load > 0 or loads[at] == 0 { continue }
+    for left in [0, loads[at] / 2, loads[at] - 1] {
+      var fewer = copy loads
+      fewer[at] = left
+      expect model_bill(offers, recipe, fewer) is none
+    }
+  }
+}
+
 fn check_against_model(offers: [Offer], recipe: Recipe, max_nodes: Int) -> Verdict {
   least = every_purchase(offers.map(offer => offer.loads))
     .filter_map(loads => model_bill(offers, recipe, loads))
@@ -57,6 +69,10 @@ fn check_against_model(offers: [Offer], recipe: Recipe, max_nodes: Int) -> Verdi
     }
     :undecided => expect old_bill is none
     :impossible => expect least is none
+  }
+
+  if verdict is :cheapest(blend) | :best_so_far(blend, _) {
+    expect_no_spare_free_loads(offers, recipe, blend.loads)
   }
 
   verdict
@@ -129,6 +145,24 @@ test "so does every verdict on our terms with the sellers" {
   }
 
   expect blends >= 60
+}
+
+test "so does every verdict where many loads are free" {
+  set_time_limit(120s)
+  var blends = 0
+  for seed in 0..1_000 {
+    (plain, uncapped) = small_market(seed)
+    offers = (if seed % 2 == 0 { copy plain } else { with_terms(plain, seed) }).map(one => {
+      if one.price_per_load < 1_200 { Offer { ..one, price_per_load: 0 } } else { one }
+    })
+
+    var recipe = copy uncapped
+    if seed % 4 == 1 { recipe.max_seller_share = 60 }
+    if check_against_model(offers, recipe, 100_000) is :cheapest(_) { blends += 1 }
+    _ = check_against_model(offers, recipe, seed % 3)
+  }
+
+  expect blends >= 200
 }
 
 fn with_few_loads(offer: Offer) -> Offer {

@@ -61,6 +61,16 @@ pub spec fn is_valid(lots: [Lot], recipe: Recipe, loads: [Int]) -> Bool {
     and meets_limits(lots, recipe, loads)
 }
 
+// Whether a purchase would still be valid without one of its free loads, or a whole line of them.
+pub spec fn has_spare_free_loads(lots: [Lot], recipe: Recipe, loads: [Int]) -> Bool {
+  loads.size == lots.size and any at in 0..loads.size {
+    lots[at].offer.price_per_load.units == 0
+      and loads[at] > 0
+      and (is_valid(lots, recipe, loads.with_item_at(at, loads[at] - 1))
+        or is_valid(lots, recipe, loads.with_item_at(at, 0)))
+  }
+}
+
 // The limits that are set and could be left out, in the order that the report has them.
 pub spec fn optional_limits(recipe: Recipe) -> List<Limit> {
   if_set(:max_dry, recipe.max_dry is not none)
