@@ -24,6 +24,7 @@
    row's limit. Rules 4 and 5 hold for each row too.
 10. Only the answer that no blend exists has that table, and the table never changes the exit code.
 11. Lines whose sellers read the same count together for the cap.
+12. No blend has a free load, or a whole line of them, that it could do without.
 
 ## Other rules
 - A recipe has a least dry weight. It may have a greatest dry weight, a least share of strong fiber,
@@ -56,7 +57,9 @@
   limit by themselves. It keeps a load if giving it up would leave the order short.
 - If the old blend misses the recipe, its bill is shown with what it misses, and with no saving. The
   new bill may then be the higher one. `seller share` and then `minimum orders` follow any other misses.
-- Among blends of the same cost, the old buyer's is kept, or else the first one found.
+- Among blends of the same cost, the old buyer's is kept, or else the first one found. Its spare free
+  loads are then left out, going round the lines in the file's order. The old bill is still that of all
+  that the old buyer chose.
 - The `Without` table has a row for each limit that was given but `--dry-tonnes`, in the order of the
   options. A repeated option is left out altogether. With no such limit, there's no table.
 - A row has the answer of a run without that option, so it has its own old blend to beat, and all of

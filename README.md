@@ -95,6 +95,12 @@ It prints:
 
 The old buyer keeps the contracts, but knows nothing of minimum orders or the cap.
 
+### Free loads
+A blend never has a free load, or a whole line of them, that could be left out with the recipe still
+met. But it needn't be the lightest blend for its bill. Loads that could only be left out together,
+from different lines, may stay: two free sellers that are each exactly on a cap of 50% can still
+supply far more than we need. `--max-dry-tonnes` rules that out.
+
 ### When there's no blend
 The report then shows which limit stands in the way. Each limit that was given, but for `--dry-tonnes`,
 is left out in turn, while the others, the contracts and the minimum orders stay:
@@ -162,6 +168,8 @@ Contracts and minimum orders narrow each offer's range of loads (src/terms.stet)
 where a fractional blend falls short of a minimum. The cap is a row for each seller (src/cap.stet).
 Those rows are never written out, and src/inverse.stet solves them apart from the rest.
 
+src/spare.stet then leaves out the free loads that the chosen blend can do without.
+
 If there's no blend, src/trial.stet has both buyers try again with each limit left out.
 
 ## What's proved
@@ -175,6 +183,7 @@ includes which headings and cells are refused, and which sellers' names read the
 - The chosen blend is whole loads, never more than a seller offers, and its bill is their sum.
 - It meets every limit of the recipe in exact arithmetic.
 - It takes every contracted load, keeps every minimum order, and has no seller over the cap.
+- It has no free load, nor whole line of them, that could be left out with the recipe still met.
 - If the old blend meets the recipe, a blend is always chosen, and it costs no more.
 - The verdict is "no blend" only if none exists, so a search that's cut short can't wrongly give it.
 - The verdict is "cheapest" only if it is. If the search is cut short, a longer one can't save more

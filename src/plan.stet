@@ -9,6 +9,7 @@ import ./problem { Problem, Row, exact_total, is_blend, total_of_mix, trunk_size
 import ./recipe { Limit, Recipe }
 import ./rules { bill, is_valid }
 import ./search
+import ./spare
 import ./terms { Terms, keeps }
 
 pub type Verdict =
@@ -65,9 +66,10 @@ pub fn decide(lots: [Lot], recipe: Recipe, old_loads: [Int], max_nodes: Int) -> 
     floor < blend.cents and any search.cheapest returned found { found.unsearched == floor }
   }
 
-  outcome = search.cheapest(as_problem(lots, recipe), old_loads, max_nodes)
+  given = as_problem(lots, recipe)
+  outcome = search.cheapest(given, old_loads, max_nodes)
   found = outcome.best else return if outcome.unsearched is none { :impossible } else { :undecided }
-  blend = Blend.of(lots, found.loads)
+  blend = Blend.of(lots, spare.leave_out(given, found.loads))
   if outcome.unsearched is some(floor) { :best_so_far(blend, floor) } else { :cheapest(blend) }
 }
 

@@ -150,7 +150,7 @@ test "so does every verdict on our terms with the sellers" {
 test "so does every verdict where many loads are free" {
   set_time_limit(120s)
   var blends = 0
-  for seed in 0..1_000 {
+  for seed in 0..1_200 {
     (plain, uncapped) = small_market(seed)
     offers = (if seed % 2 == 0 { copy plain } else { with_terms(plain, seed) }).map(one => {
       if one.price_per_load < 1_200 { Offer { ..one, price_per_load: 0 } } else { one }

@@ -97,6 +97,16 @@ class Blend:
         return limits if self.keeps_min_orders else [*limits, "minimum orders"]
 
 
+def has_spare_free_loads(offers, recipe, loads):
+    return any(
+        not Blend(offers, [*loads[:index], left, *loads[index + 1 :]]).misses(recipe)
+        for index, (offer, bought) in enumerate(zip(offers, loads))
+        if bought and Fraction(offer.price_per_load) == 0
+        for left in {0, bought - 1}
+        if left >= terms(offer)[0]
+    )
+
+
 def number(text):
     return Fraction(text.replace(",", ""))
 
@@ -204,6 +214,7 @@ def audit(offers, recipe, max_nodes, is_rerun=False):
         loads[int(grade[1:])] = int(number(bought))
     blend = Blend(offers, loads)
     assert not blend.misses(recipe), report
+    assert not has_spare_free_loads(offers, recipe, loads), report
 
     bills = [["New bill", shown(blend.bill, 2)], old_row]
     if not old_misses:
