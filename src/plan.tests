@@ -401,3 +401,61 @@ test "more branches never raise the bill or lower the floor, and settle it in th
 
   panic("a small market wasn't settled")
 }
+
+// The next three markets are from REVIEWS.md.
+fn five_sellers() -> List<Offer> {
+  [1, 2, 3, 4, 5].flat_map(number => {
+    extra = Tonnes.units(100 * number)
+    lines: List<Offer> = [
+      sample(20, 2000, moisture: 10, strong: 75, contamination: 2),
+      sample(20, 1200, tonnes: 18 + extra, moisture: 12, strong: 40, contamination: 3),
+      sample(20, 1200, tonnes: 19 + extra, moisture: 13, strong: 40, contamination: 3),
+    ]
+    lines.map(line => Offer { ..line, seller: "S{number}" })
+  })
+}
+
+fn thirty_sellers() -> List<Offer> {
+  List.filled_by(120, at => {
+    line = sample(10, Money(1000 + at * 37 % 200 * 10), moisture: 10, contamination: 2)
+    Offer { ..line, seller: "S{at % 30}" }
+  })
+}
+
+fn forty_sellers() -> List<Offer> {
+  List.filled_by(40, at => {
+    (tonnes, strong) = (15 + (at + 1) * 3 % 10, 30 + (at + 1) * 11 % 60)
+    price = Money(tonnes * (30 + strong))
+    line = sample(5, price, Tonnes(tonnes), moisture: 10, strong: Percent(strong), contamination: 2)
+    Offer { ..line, seller: "S{at + 1}" }
+  })
+}
+
+// More branches never raise the bill, so the default number of them does at least as well.
+fn expect_bill_of_at_most(most: Money, offers: [Offer], recipe: Recipe) {
+  expect decided(offers, recipe, 20_000) is :cheapest(blend) | :best_so_far(blend, _)
+    and blend.cents <= most.units
+}
+
+test "five sellers can each supply exactly a fifth" {
+  set_time_limit(120s)
+  expect_bill_of_at_most(120_000, five_sellers(), Recipe { min_dry: 1_000, max_seller_share: 20 })
+}
+
+test "a cap that falls between whole loads doesn't make us buy much more" {
+  set_time_limit(120s)
+  max_dry = each(none, some(Tonnes(1_520)))
+  recipe = Recipe { min_dry: 1_500, max_dry, max_seller_share: 5 }
+  expect_bill_of_at_most(102_000, thirty_sellers(), recipe)
+}
+
+test "a small order under a tight cap gets a blend that's as cheap as a larger one's" {
+  set_time_limit(120s)
+  recipe = Recipe {
+    min_dry: Tonnes(each(200, 250, 350)),
+    min_strong_fiber: 70,
+    max_seller_share: 5,
+  }
+
+  expect_bill_of_at_most(95_000, forty_sellers(), recipe)
+}
