@@ -459,3 +459,88 @@ test "a small order under a tight cap gets a blend that's as cheap as a larger o
 
   expect_bill_of_at_most(95_000, forty_sellers(), recipe)
 }
+
+// A market, with a blend that's known to meet its recipe.
+data Planted { offers: List<Offer>, recipe: Recipe, loads: List<Int> }
+
+// The sellers have one kind of load in common, and the cap is an even split.
+fn planted_even_split(edit rng: random.Rng) -> Planted {
+  sellers = [4, 5, 8, 10][rng.below(4)]
+  (share, tonnes) = (3 + rng.below(15), 18 + rng.below(5))
+  var offers = List<Offer>(), loads = List<Int>()
+  for seller in 0..sellers {
+    offers.push(Offer { ..sample(20, 2000, Tonnes(tonnes), moisture: 10), seller: "S{seller}" })
+    loads.push(share)
+    for _ in 0..2 {
+      weight = Tonnes.units(17_000 + rng.below(3_000))
+      line = sample(20, Money(1100 + rng.below(200)), weight, moisture: Percent(11 + rng.below(4)))
+      offers.push(Offer { ..line, seller: "S{seller}" })
+      loads.push(0)
+    }
+  }
+
+  min_dry = Tonnes.units(900 * tonnes * share * sellers - rng.below(30_000))
+  recipe = Recipe { min_dry, max_seller_share: Percent.units(10_000 / sellers) }
+  Planted { offers, recipe, loads }
+}
+
+// Every load weighs the same, and the cap falls between whole loads. The blend takes as many from
+// each of the cheapest sellers.
+fn planted_equal_loads(edit rng: random.Rng) -> Planted {
+  (fewest, share) = ([20, 25][rng.below(2)], 3 + rng.below(4))
+  needed = fewest + 1 + rng.below(2)
+  sellers = needed + 5 + rng.below(10)
+  offers = List.filled_by(3 * sellers, at => {
+    Offer { ..sample(10, Money(1000 + 10 * rng.below(200))), seller: "S{at % sellers}" }
+  })
+
+  by_price = List.filled_by(offers.size, at => at).sorted_by(at => offers[at].price_per_load)
+  var loads = offers.map(_ => 0), chosen = Set<Text>()
+  for at in by_price {
+    if chosen.size < needed and chosen.add(offers[at].seller) { loads[at] = share }
+  }
+
+  min_dry = Tonnes(20 * share * needed - rng.below(40))
+  max_dry = if rng.below(2) == 0 { some(Tonnes(20 * share * needed + 10)) } else { none }
+  recipe = Recipe { min_dry, max_dry, max_seller_share: Percent.units(10_000 / fewest) }
+  Planted { offers, recipe, loads }
+}
+
+// The order is far lighter than any blend. The strongest sellers each fill much the same weight,
+// and the recipe is set to that blend's own figures.
+fn planted_small_order(edit rng: random.Rng) -> Planted {
+  offers = List.filled_by(30 + rng.below(20), at => {
+    (tonnes, strong) = (15 + rng.below(10), 30 + rng.below(60))
+    line = sample(5, Money(tonnes * (30 + strong)), Tonnes(tonnes), strong: Percent(strong))
+    Offer { ..line, seller: "S{at}" }
+  })
+
+  loads =
+    offers.map(one => if one.strong_fiber < 50 { 0 } else { 48_000 / one.tonnes_per_load.units })
+  weights = List.filled_by(offers.size, at => loads[at] * offers[at].tonnes_per_load.units)
+  strong = List.filled_by(offers.size, at => weights[at] * offers[at].strong_fiber.units).sum()
+  recipe = Recipe {
+    min_dry: Tonnes(100 + rng.below(200)),
+    min_strong_fiber: Percent.units(strong / weights.sum()),
+    max_seller_share: Percent.units((10_000 * (weights.max() else 0)).ceil_div(weights.sum())),
+  }
+
+  Planted { offers, recipe, loads }
+}
+
+test "under a tight cap, we pay at most 1% more than for a blend that's known to exist" {
+  set_time_limit(120s)
+  kind = each(0..3)
+  for seed in 0..8 {
+    var rng = random.new(u64(seed))
+    Planted { offers, recipe, loads } = match kind {
+      0 => planted_even_split(edit rng)
+      1 => planted_equal_loads(edit rng)
+      else => planted_small_order(edit rng)
+    }
+
+    known = model_bill(offers, recipe, loads) else panic("the planted blend meets the recipe")
+    expect decided(offers, recipe, 5_000) is :cheapest(blend) | :best_so_far(blend, _)
+      and 100 * blend.cents <= 101 * known
+  }
+}
