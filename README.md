@@ -135,11 +135,18 @@ still to be had was then up to 2.5%. Time grows with offers times branches, so l
 for a much longer list. A million branches can take 500 MB.
 
 Minimum orders and a cap make a market harder, and repeated lines then count too, if they have a
-minimum or, under a cap, different sellers. On 180 made-up markets of 60 offers from 20 sellers, with
-all three terms, a run took 3 seconds on average and 11 at most. Most were cut short, on average
-within 0.2% of the least possible bill. The worst was within 5.5%, and one with a narrow range of
-weights ended with no blend, though it has one. Each seller that's on the cap adds to the time: with
-1,000 offers and a cap of 1%, 10,000 branches took 40 seconds.
+minimum or, under a cap, different sellers. On 90 made-up markets of 60 offers from 20 sellers, with
+all three terms, a run took 5 seconds on average and 11 at most. About half were cut short, on average
+within 0.2% of the least possible bill, and the worst was within 1.1%. Each seller that's on the cap
+adds to the time: with 1,000 offers and a cap of 1%, 10,000 branches took up to a minute.
+
+A tight cap leaves each seller just a few loads, or asks for an even split, and the branches then seldom
+reach a good blend. So a search with a cap also looks for one in another way, after 1,024 branches and
+each time that they've doubled. That adds about a tenth to its time, and up to a third. It gets 120,000.00
+for the five sellers in REVIEWS.md, 100,280.00 for the thirty and 92,082.00 for the forty. But it isn't
+sure to find a blend, or the cheapest. It only lists up to some 1,000 ways to buy from each seller, so it
+can miss an even split that needs just the right mix of a seller's lines. And it doesn't raise the bound,
+so the report may still say that the search was cut short, and that far more could be saved than can.
 
 When there's no blend, each row of the table is a search of its own, with all of `--max-nodes`. So it
 takes as long as up to five more runs, and nothing is printed until they end. With three rows that had
@@ -167,6 +174,8 @@ whole loads to try, and works harder at that on every 64th branch.
 Contracts and minimum orders narrow each offer's range of loads (src/terms.stet), and a branch is split
 where a fractional blend falls short of a minimum. The cap is a row for each seller (src/cap.stet).
 Those rows are never written out, and src/inverse.stet solves them apart from the rest.
+For a tight cap, src/ceiling.stet fixes the most that any seller may supply, and chooses a bundle of
+whole loads (src/bundle.stet) from each under that ceiling. The search checks what it proposes.
 
 src/spare.stet then leaves out the free loads that the chosen blend can do without.
 
@@ -194,7 +203,7 @@ includes which headings and cells are refused, and which sellers' names read the
   100 million for the first example, and more than `--max-nodes` can hold for a long list.
 
 So if a search is cut short and the old blend misses the recipe, you aren't promised a good blend, or
-any. Under a tight cap, even 15 offers can end with none, though one exists. REVIEWS.md has examples.
+any. Under a tight cap, it can still end with none, though one exists.
 
 **The limits left out** (`without_each_limit` in src/trial.stet):
 - Each limit that was given, except `--dry-tonnes`, has one row, in the order of the options.
@@ -236,7 +245,8 @@ Python's dry weights have to be exact, and its purchase has to be on offer and k
 - Parsing the file and the options, refusing a contract that can't be kept, the exit code for a wrong
   option, and the wording of errors.
 - The old buyer's choices, and src/old_buyer.py, which passes it the offers and the recipe.
-- How soon the search finishes, and how good its blend is when it's cut short.
+- How soon the search finishes, and how good its blend is when it's cut short. Under a tight cap, that's
+  compared with blends that were planted in made-up markets.
 - That a row of the `Without` table only says "cut short" after using all of `--max-nodes`, and then
   has the bill that a run without its option would.
 - That nothing crashes, as a sum that overflowed would. That stops the program with no report.

@@ -1,6 +1,7 @@
 import random
+import ./ceiling
 import ./market
-import ./offer { Money, Offer, Percent, Tonnes }
+import ./offer { Money, Offer, Percent, Share, Tonnes }
 import ./samples { sample }
 import ./small_problems { every_purchase }
 
@@ -326,6 +327,17 @@ test "no numbers that the limits allow cause an overflow" (offers: List<Offer>, 
     }
     :undecided | :impossible => {}
   }
+}
+
+test "nor do they crash a look for a blend under a ceiling" (
+  first: Offer,
+  rest: List<Offer>,
+  recipe: Recipe,
+  share: Share,
+) {
+  lots = market.convert([first] + rest)
+  given = as_problem(lots, Recipe { ..recipe, max_seller_share: share })
+  _ = ceiling.propose(given, given.offered.map(most => F64(most) / 2.0), 1_024, to_beat: none)
 }
 
 test "two loads that each miss the recipe can meet it together" {

@@ -5,6 +5,7 @@
 // decide the rest: which purchases to try, and where to split.
 import ./alike { Succession, are_preferences, is_orderly }
 import ./bound
+import ./ceiling
 import ./problem {
   Branch, Problem, Range, Region, Split, branch_size, divides, exact_total, in_branch, in_region,
   is_blend, total, trunk_size,
@@ -16,6 +17,10 @@ import ./terms { Terms }
 // Where many loads are nearly alike, the branches with the lowest floors may never get to whole
 // loads, so the search also dives for a blend this often.
 const branches_per_dive = 64
+
+// Under a cap, a search that gets this far also tries ceilings (see ceiling.stet). It does so
+// again, for twice as long, each time that its branches have doubled.
+const first_ceiling_search = 1_024
 
 pub data Found { loads: List<Int>, bill: i128 }
 
@@ -117,6 +122,12 @@ pub fn cheapest(problem: Problem, start: [Int], max_nodes: Int) -> Outcome {
     if nodes % branches_per_dive == 0
         and dive_from(problem, simplex, successions, node, seed: u64(nodes), to_beat: best?.bill)
           is some(loads) {
+      consider(problem, edit best, loads)
+    }
+
+    if nodes >= first_ceiling_search
+        and nodes.is_power_of_two()
+        and under_ceiling(problem, simplex, effort: nodes, to_beat: best?.bill) is some(loads) {
       consider(problem, edit best, loads)
     }
 
@@ -240,6 +251,12 @@ fn dive_from(
 
   region = alike.narrow(problem, successions, problem.narrow(problem.region(node.branch)))
   rounding.dive(problem, simplex, simplex.solve(region, node.basis), seed, to_beat)
+}
+
+fn under_ceiling(problem: Problem, simplex: Simplex, effort: Int, to_beat: i128?) -> List<Int>? {
+  if problem.cap is none { return none }
+  solution = simplex.solve(problem.narrow(problem.region(problem.trunk())), simplex.first_basis())
+  ceiling.propose(problem, try solution.loads, effort, to_beat)
 }
 
 // Returns none if the region has just one purchase.

@@ -76,3 +76,16 @@ def run_without(offers, dry_tonnes, cap, max_nodes):
 
 run_without(with_terms([ordinary_offer() for _ in range(10_000)], 2_000), 100_000, "1", 100)
 run_without([largest_offer()._replace(seller=f"S{index % 100}") for index in range(1_000)], 9 * 10**8, "5", 3_000)
+
+# These two searches get far enough to try ceilings. The second is the even split in REVIEWS.md.
+run_capped(with_terms([largest_offer() for _ in range(300)], 100), 10**9, "1.5", 2_048)
+five = [
+    Offer("20", *figures, seller=f"S{index}")
+    for index in range(1, 6)
+    for figures in [
+        ("20", "2000", "10", "75", "2"),
+        (f"18.{index}", "1200", "12", "40", "3"),
+        (f"19.{index}", "1200", "13", "40", "3"),
+    ]
+]
+assert audit(five, {"dry-tonnes": "1000", "max-seller-share": "20"}, 100_000).bill <= 120_000
