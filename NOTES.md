@@ -1,9 +1,6 @@
 # Notes
 
 ## Open questions
-- What should a row of the `Without` table say if its search is cut short? The ticket has only the
-  cheapest bill or `no blend`, and either could then break rule 4 or 5. Here the row says `at most` and
-  the best bill found, or `not known` if it found none, and then that it was cut short.
 - Should invisible characters, such as the zero-width space U+200B, be dropped from a seller's name?
   Unicode doesn't count them as spaces, so here they stay, and can still make one seller count as two.
 
@@ -22,7 +19,8 @@
 8. Every limit of the recipe is shown with the blend's own figure, and the tightest is first.
 9. A bill in the `Without` table is that of a purchase on offer that keeps all of the recipe but that
    row's limit. Rules 4 and 5 hold for each row too.
-10. Only the answer that no blend exists has that table, and the table never changes the exit code.
+10. Only the answer that no blend exists has that table, and the table never changes the exit code,
+    unless the run crashes.
 11. Lines whose sellers read the same count together for the cap.
 12. No blend has a free load, or a whole line of them, that it could do without.
 
@@ -65,13 +63,18 @@
 - A row has the answer of a run without that option, so it has its own old blend to beat, and all of
   `--max-nodes` to itself. If the old buyer fails for a row, that's said on standard error, and the row
   is searched with no blend to beat.
+- A row whose search is cut short says `at most` and the best bill found, or `not known` if it found
+  none, and then `the search was cut short, so try raising --max-nodes`.
+- A crash while the `Without` table is searched exits with 101 and no report, like any other crash.
 - A file is refused if it has one of the README's columns twice. A near miss of `contracted` or
   `min_order` is refused even if the right heading is there too. Letters and digits of any script count.
 - The file has to be UTF-8. Spaces around a cell are dropped, but a quoted cell can't have any outside
   its quotes.
 - A cell that's refused for its line break and commas may be a heading, and the break may be LF or CR.
   The error has the line where that cell begins. Any other has the line where its row begins.
-- One bad line refuses the whole file. A figure with too many places is refused, and not rounded.
+- One bad line refuses the whole file. A figure with too many places is refused, and not rounded. But
+  extra places that are zeros are accepted, so a price of `1.290` is 1.29.
+- The last line needs no line end, so a file that's cut short in its last figure may be accepted.
 - An offer's strong fiber and contamination can't add up to over 100%, its moisture has to be below
   100%, and its price can't be negative.
 - So that the arithmetic fits, an offer has at most 1,000,000 loads, a load weighs at most 1,000
