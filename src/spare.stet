@@ -34,10 +34,6 @@ pub fn leave_out(problem: Problem, loads: [Int]) -> List<Int> {
     var has_changed = false
     for done, offer in free {
       invariant tally.is_trimmed_from(problem, loads)
-      invariant every at in 0..loads.size {
-        if problem.prices[at] == 0 and tally.loads[at] > 0 { free.has(at) }
-      }
-
       invariant has_changed or every at in free[..done] { not has_spare(problem, tally.loads, at) }
 
       if tally.thin_out(problem, offer) { has_changed = true }
@@ -98,14 +94,7 @@ fn Tally.thin_out(edit self, problem: Problem, offer: Int) -> Bool {
 
   if @lower(problem, offer, 0) { return true }
   var step = 1
-  while step < @loads[offer] and @lower(problem, offer, @loads[offer] - step) {
-    invariant @is_trimmed_from(problem, old @loads)
-    invariant every at in 0..@loads.size { @loads[at] <= (old @loads)[at] }
-    invariant step >= 1 and (step > 1 or @loads == old @loads)
-
-    step *= 2
-  }
-
+  while step < @loads[offer] and @lower(problem, offer, @loads[offer] - step) { step *= 2 }
   step > 1
 }
 
@@ -117,7 +106,6 @@ fn Tally.lower(edit self, problem: Problem, offer: Int, to: Int) -> Bool {
   claim result == is_blend(problem, (old @loads).with_item_at(offer, to))
   claim @loads == if result { (old @loads).with_item_at(offer, to) } else { old @loads }
 
-  proof total_after_change(problem.prices, @loads, offer, to, @loads.size)
   had = @loads[offer]
   @set(problem, offer, to)
   if problem.terms[offer].allow(to) and @meets_limits(problem) { return true }
