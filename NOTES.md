@@ -71,7 +71,7 @@
 - The file has to be UTF-8. Spaces around a cell are dropped, but a quoted cell can't have any outside
   its quotes.
 - A cell that's refused for its line break and commas may be a heading, and the break may be LF or CR.
-  The error has the line where that cell begins. Any other has the line where its row begins.
+  The error has the line where that cell begins. That for a blank seller has its row's first line.
 - One bad line refuses the whole file. A figure with too many places is refused, and not rounded. But
   extra places that are zeros are accepted, so a price of `1.290` is 1.29.
 - The last line needs no line end, so a file that's cut short in its last figure may be accepted.
