@@ -1,12 +1,10 @@
 import ./problem { total }
-import ./small_problems { least_bill, repetitive_problem, small_problem, with_cap, with_terms }
+import ./small_problems { capped_problem, least_bill }
 
 test "on a small problem, it proposes a cheapest blend nearly every time, and never a dud" {
   var blends = 0, cheapest = 0
-  for number in 0..1500 {
-    seed = u32(number)
-    plain = if seed % 3 == 0 { repetitive_problem(seed) } else { small_problem(seed) }
-    given = with_cap(if seed % 2 == 0 { plain } else { with_terms(plain, seed) }, seed)
+  for seed in 0..1500 {
+    given = capped_problem(u32(seed))
 
     // These have no fractional blend, so the search never asks.
     can_keep_terms = every at in 0..given.offered.size {

@@ -83,7 +83,7 @@ test "a contract or a minimum order may be left empty, or have no column" {
   expect terms("{header}{line}\n") == [(0, 0)]
 }
 
-test "any other contract or minimum order is refused" {
+test "a contract or a minimum order that isn't a whole number in range is refused" {
   (cell, problem) = each(
     ("-1", "must be from 0 to 1,000,000"),
     ("1000001", "must be from 0 to 1,000,000"),
@@ -101,7 +101,7 @@ test "a contract that can't be kept is refused" {
     == "contracted is above 0 while min_order is above loads, on line 2"
 }
 
-test "so is either column, if it's there twice" {
+test "a column of contracts or minimum orders is refused if it's there twice" {
   name = each("contracted", "min_order")
   expect refusal("{with_terms.trim()},{name}\n{line},,,\n") == "{name}: appears twice, on line 1"
 }

@@ -1,9 +1,12 @@
-import random
+// Tests that each verdict is true. quality.tests checks how good a search's blends are.
 import ./ceiling
 import ./market
 import ./model { model_bill }
-import ./offer { Money, Offer, Percent, Share, Tonnes }
+import ./offer { Money, Offer, Percent, Share }
 import ./samples { sample }
+import ./small_markets {
+  small_market, small_market_with_free_loads, small_market_with_terms, with_few_loads,
+}
 import ./small_problems { every_purchase }
 
 pub fn decided(offers: [Offer], recipe: Recipe, max_nodes: Int = 100_000) -> Verdict {
@@ -47,107 +50,73 @@ fn check_against_model(offers: [Offer], recipe: Recipe, max_nodes: Int) -> Verdi
   verdict
 }
 
-// The figures are round, so that blends often sit right on a limit.
-fn small_market(seed: Int) -> (List<Offer>, Recipe) {
-  var rng = random.new(u64(seed))
-  offers = List.filled_by(
-    rng.below(6),
-    _ => sample(
-      rng.below(4),
-      Money(100 * rng.below(20)),
-      tonnes: Tonnes(10 + 5 * rng.below(3)),
-      moisture: Percent(10 * rng.below(3)),
-      strong: Percent(30 + 10 * rng.below(6)),
-      contamination: Percent(rng.below(5)),
-    ),
-  )
+// Checks a full search of each seed's market, and one of fewer than `cut_before` branches. Returns
+// how many of the markets have a blend.
+fn check_markets(seeds: Int, cut_before: Int, draw: fn(Int) -> (List<Offer>, Recipe)) -> Int {
+  var blends = 0
+  for seed in 0..seeds {
+    (offers, recipe) = draw(seed)
+    verdict = check_against_model(offers, recipe, 100_000)
+    expect verdict is :cheapest(_) | :impossible
+    if verdict is :cheapest(_) { blends += 1 }
+    _ = check_against_model(offers, recipe, seed % cut_before)
+  }
 
-  least = 1 + rng.below(60)
-  var recipe = Recipe { min_dry: Tonnes(least) }
-  if rng.below(3) == 0 { recipe.max_dry = Tonnes(least + rng.below(8)) }
-  if rng.below(3) > 0 { recipe.min_strong_fiber = Percent(40 + 5 * rng.below(6)) }
-  if rng.below(3) > 0 { recipe.max_contamination = Percent(rng.below(4)) }
-  if rng.below(3) == 0 { recipe.max_moisture = Percent(5 * rng.below(4)) }
-  (offers, recipe)
+  blends
 }
 
 test "every verdict agrees with trying all the purchases" {
   set_time_limit(120s)
-  var blends = 0
-  for seed in 0..400 {
-    (offers, recipe) = small_market(seed)
-    verdict = check_against_model(offers, recipe, 100_000)
-    expect verdict is :cheapest(_) | :impossible
-    if verdict is :cheapest(_) { blends += 1 }
-    _ = check_against_model(offers, recipe, seed % 4)
-  }
-
+  blends = check_markets(seeds: 400, cut_before: 4, draw: small_market)
   expect blends >= 100
 }
 
-// Shares a market's lines among three sellers, and gives some a contract, a minimum order or both.
-fn with_terms(offers: [Offer], seed: Int) -> List<Offer> {
-  var rng = random.new(u64(seed) + 1)
-  offers.map(offer => {
-    contracted = if rng.below(4) == 0 { rng.below(offer.loads + 1) } else { 0 }
-    min_order = rng.below(offer.loads + if contracted > 0 { 1 } else { 2 })
-    Offer { ..offer, seller: "S{rng.below(3)}", contracted, min_order }
-  })
-}
-
-test "so does every verdict on our terms with the sellers" {
+test "every verdict on our terms with the sellers agrees with trying all the purchases" {
   set_time_limit(120s)
-  var blends = 0
   is_capped = each(false, true)
-  for seed in 0..1_000 {
-    (plain, uncapped) = small_market(seed)
-    offers = with_terms(plain, seed)
-    var recipe = copy uncapped
-    if is_capped {
-      recipe.max_seller_share = Percent([40, 50, 60, 75, 100][seed % 5])
-    }
-
-    verdict = check_against_model(offers, recipe, 100_000)
-    expect verdict is :cheapest(_) | :impossible
-    if verdict is :cheapest(_) { blends += 1 }
-    _ = check_against_model(offers, recipe, seed % 4)
-  }
-
+  blends = check_markets(
+    seeds: 1_000,
+    cut_before: 4,
+    draw: seed => small_market_with_terms(seed, is_capped),
+  )
   expect blends >= 60
 }
 
-test "so does every verdict where many loads are free" {
+test "every verdict where many loads are free agrees with trying all the purchases" {
   set_time_limit(120s)
-  var blends = 0
-  for seed in 0..1_200 {
-    (plain, uncapped) = small_market(seed)
-    offers = (if seed % 2 == 0 { copy plain } else { with_terms(plain, seed) }).map(one => {
-      if one.price_per_load < 1_200 { Offer { ..one, price_per_load: 0 } } else { one }
-    })
-
-    var recipe = copy uncapped
-    if seed % 4 == 1 { recipe.max_seller_share = 60 }
-    if check_against_model(offers, recipe, 100_000) is :cheapest(_) { blends += 1 }
-    _ = check_against_model(offers, recipe, seed % 3)
-  }
-
+  blends = check_markets(seeds: 1_200, cut_before: 3, draw: small_market_with_free_loads)
   expect blends >= 200
 }
 
-fn with_few_loads(offer: Offer) -> Offer {
-  loads = offer.loads % 5
-  contracted = (offer.contracted else 0) % (loads + 1)
-  min_order = (offer.min_order else 0) % if contracted > 0 { loads + 1 } else { 6 }
-  Offer { ..offer, loads, contracted, min_order }
-}
-
-test "so does the verdict on offers and recipes of any size" (
+test "the verdict on figures of any size agrees with trying all the purchases" (
   offers: [Offer; 3],
   recipe: Recipe,
   max_nodes: u8,
 ) {
   few_loads = offers.map(with_few_loads)
   _ = check_against_model(few_loads, recipe, max_nodes)
+}
+
+test "more branches never raise the bill or lower the floor, and settle it in the end" (seed: u32) {
+  (offers, recipe) = small_market(seed)
+  lots = market.convert(offers)
+  var last_bill = i128.max_value(), last_floor: i128 = 0
+  for max_nodes in 0..1_000 {
+    match decide(lots, recipe, [], max_nodes) {
+      :cheapest(blend) => {
+        expect last_floor <= blend.cents <= last_bill
+        return
+      }
+      :best_so_far(blend, floor) => {
+        expect last_floor <= floor and blend.cents <= last_bill
+        (last_bill, last_floor) = (blend.cents, floor)
+      }
+      :undecided => expect last_bill == i128.max_value()
+      :impossible => return
+    }
+  }
+
+  panic("a small market wasn't settled")
 }
 
 test "no numbers that the limits allow cause an overflow" (offers: List<Offer>, recipe: Recipe) {
@@ -160,7 +129,7 @@ test "no numbers that the limits allow cause an overflow" (offers: List<Offer>, 
   }
 }
 
-test "nor do they crash a look for a blend under a ceiling" (
+test "no numbers that the limits allow crash a look for a blend under a ceiling" (
   first: Offer,
   rest: List<Offer>,
   recipe: Recipe,
@@ -221,26 +190,4 @@ test "with no search at all, a valid old blend is kept" {
 test "after one branch, the floor is the cost of the cheapest fractional blend" {
   offers = [sample(2, 1000), sample(1, 400, tonnes: 5)]
   expect decided(offers, Recipe { min_dry: 25 }, 1) is :best_so_far(_, 125_000)
-}
-
-test "more branches never raise the bill or lower the floor, and settle it in the end" (seed: u32) {
-  (offers, recipe) = small_market(seed)
-  lots = market.convert(offers)
-  var last_bill = i128.max_value(), last_floor: i128 = 0
-  for max_nodes in 0..1_000 {
-    match decide(lots, recipe, [], max_nodes) {
-      :cheapest(blend) => {
-        expect last_floor <= blend.cents <= last_bill
-        return
-      }
-      :best_so_far(blend, floor) => {
-        expect last_floor <= floor and blend.cents <= last_bill
-        (last_bill, last_floor) = (blend.cents, floor)
-      }
-      :undecided => expect last_bill == i128.max_value()
-      :impossible => return
-    }
-  }
-
-  panic("a small market wasn't settled")
 }

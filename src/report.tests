@@ -64,7 +64,7 @@ test "no saving is shown against an old blend that misses the recipe" {
     """
 }
 
-test "nor against one that breaks a minimum order, which is listed after the limits" {
+test "an old blend that breaks a minimum order has no saving, and that's its last miss" {
   strict = market.convert([sample(9, 1000, min_order: 3)])
   (old_blend, new_blend) = (Blend.of(strict, [2]), Blend.of(strict, [3]))
   expect bills(Recipe { min_dry: 40 }, old_blend, new_blend) == """

@@ -1,47 +1,32 @@
 import ./problem { Row }
 import ./small_problems {
-  every_purchase, least_bill, plain_problem, repetitive_problem, small_problem, with_cap,
-  with_terms,
+  capped_problem, every_purchase, least_bill, mixed_problem, plain_problem, repetitive_problem,
+  small_problem, with_cap, with_terms,
 }
 
-test "a full search agrees with trying every purchase" {
-  for seed in 0..1500 {
-    given = small_problem(u32(seed))
+fn expect_least_bills(seeds: Int, draw: fn(u32) -> Problem) {
+  for seed in 0..seeds {
+    given = draw(u32(seed))
     outcome = cheapest(given, [], 10_000)
     expect outcome.unsearched is none
     expect outcome.best?.bill == least_bill(given).map(bill => i128(bill))
   }
 }
 
-test "so does one whose offers have alike loads, at any prices" {
-  for seed in 0..600 {
-    given = repetitive_problem(u32(seed))
-    outcome = cheapest(given, [], 10_000)
-    expect outcome.unsearched is none
-    expect outcome.best?.bill == least_bill(given).map(bill => i128(bill))
-  }
+test "a full search finds the least bill of any purchase" {
+  expect_least_bills(1500, small_problem)
 }
 
-test "so does one whose offers have terms, whether or not their loads are alike" {
-  for number in 0..1500 {
-    seed = u32(number)
-    given =
-      with_terms(if seed % 3 == 0 { repetitive_problem(seed) } else { small_problem(seed) }, seed)
-    outcome = cheapest(given, [], 10_000)
-    expect outcome.unsearched is none
-    expect outcome.best?.bill == least_bill(given).map(bill => i128(bill))
-  }
+test "a full search finds the least bill among alike loads, at any prices" {
+  expect_least_bills(600, repetitive_problem)
 }
 
-test "so does one with a cap, with or without terms" {
-  for number in 0..1500 {
-    seed = u32(number)
-    plain = if seed % 3 == 0 { repetitive_problem(seed) } else { small_problem(seed) }
-    given = with_cap(if seed % 2 == 0 { plain } else { with_terms(plain, seed) }, seed)
-    outcome = cheapest(given, [], 10_000)
-    expect outcome.unsearched is none
-    expect outcome.best?.bill == least_bill(given).map(bill => i128(bill))
-  }
+test "a full search finds the least bill that keeps the terms, whether or not loads are alike" {
+  expect_least_bills(1500, seed => with_terms(mixed_problem(seed), seed))
+}
+
+test "a full search finds the least bill under a cap, with or without terms" {
+  expect_least_bills(1500, capped_problem)
 }
 
 test "one split gets past a minimum order, however large it is" {

@@ -40,6 +40,17 @@ pub fn repetitive_problem(seed: u32) -> Problem {
   )
 }
 
+// A third of these are repetitive.
+pub fn mixed_problem(seed: u32) -> Problem {
+  if seed % 3 == 0 { repetitive_problem(seed) } else { small_problem(seed) }
+}
+
+// Half of these have terms too.
+pub fn capped_problem(seed: u32) -> Problem {
+  plain = mixed_problem(seed)
+  with_cap(if seed % 2 == 0 { plain } else { with_terms(plain, seed) }, seed)
+}
+
 // Gives some of the offers a least number of loads, a minimum order or both.
 pub fn with_terms(problem: Problem, seed: u32) -> Problem {
   var rng = random.new(u64(seed) + 2)
