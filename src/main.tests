@@ -5,10 +5,14 @@ import ./old_buyer { OldBuyer }
 
 const example: [u8] = embed "../examples/offers.csv"
 const example_report: [u8] = embed "../examples/report.txt"
+const terms_example: [u8] = embed "../examples/terms.csv"
+const terms_report: [u8] = embed "../examples/terms_report.txt"
+const no_blend_report: [u8] = embed "../examples/no_blend_report.txt"
 
 fn disk() -> FakeDisk {
   var files = FakeDisk.new()
   files.files["offers.csv"] = copy example
+  files.files["terms.csv"] = copy terms_example
   files.files["bad.csv"] = copy example.replace(",12,", ",1.5,")
   files
 }
@@ -45,7 +49,7 @@ test "a search that's cut short falls back on a valid old blend" {
 }
 
 test "a list that's offered on each of five days is still searched to the end" {
-  (heading, some(lines)) = example.cut('\n') else panic("the example has offers")
+  (_, some(lines)) = example.cut('\n') else panic("the example has offers")
   Fs.files["week.csv"] = concat([heading, "\n", lines, lines, lines, lines, lines])
   expect run_with("week.csv --dry-tonnes 1800 --max-dry-tonnes 1810 {quality}") == 0
   expect Stdout.out.starts_with("This is the cheapest")
@@ -80,7 +84,7 @@ fn expect_python_error(message: Str) {
   expect Log.lines.last() == "wastepaper: the old Python module {message}"
 }
 
-test "so does a wrong answer from Python, or none" {
+test "a wrong answer from Python, or none, exits with 4 and buys nothing" {
   OldBuyer.dry_weights.answer_next(:failed(glue.LibraryError { message: "oops" }))
   expect_python_error("failed: oops")
   OldBuyer.dry_weights.answer_next(:malformed)
@@ -93,11 +97,15 @@ test "so does a wrong answer from Python, or none" {
   expect_python_error("bought loads that aren't on offer")
 }
 
+// The columns that every file needs.
+const heading =
+  "seller,grade,loads,tonnes_per_load,price_per_load,moisture,strong_fiber,contamination"
+
 fn list(offers: Str) { Fs.files["offers.csv"] = copy offers.bytes }
 
 test "contracted loads count in every total, limit and bill" {
   list("""
-    seller,grade,loads,tonnes_per_load,price_per_load,moisture,strong_fiber,contamination,contracted
+    {heading},contracted
     Ames Recycling,mixed paper,6,21.5,1290,14,34,4.8,2
     Birch Street Depot,mixed paper,4,19.8,1310,10.5,41,3.1,
     County Transfer,old newsprint,4,22,1870,9,28,0.9,2
@@ -131,7 +139,7 @@ test "contracted loads count in every total, limit and bill" {
 
 test "we buy nothing from a line, or at least its minimum order" {
   list("""
-    seller,grade,loads,tonnes_per_load,price_per_load,moisture,strong_fiber,contamination,min_order
+    {heading},min_order
     Ames Recycling,mixed paper,6,21.5,1290,14,34,4.8,3
     Birch Street Depot,mixed paper,4,19.8,1310,10.5,41,3.1,4
     County Transfer,old newsprint,4,22,1870,9,28,0.9,5
@@ -163,7 +171,7 @@ test "we buy nothing from a line, or at least its minimum order" {
 
 test "a contracted load counts toward its line's minimum order" {
   list("""
-    seller,grade,loads,tonnes_per_load,price_per_load,moisture,strong_fiber,contamination,contracted,min_order
+    {heading},contracted,min_order
     Ames,mixed paper,5,20,1000,10,40,3,0,4
     Birch,mixed paper,5,20,1200,10,40,3,0,0
     County,mixed paper,5,20,1300,10,40,3,1,2
@@ -188,7 +196,7 @@ test "a contracted load counts toward its line's minimum order" {
 
 test "contracts that are over the greatest weight leave no blend" {
   list("""
-    seller,grade,loads,tonnes_per_load,price_per_load,moisture,strong_fiber,contamination,contracted
+    {heading},contracted
     Ames,mixed paper,5,20,1000,10,40,3,3
     Birch,old corrugated,4,20,2000,10,75,2,
     """)
@@ -206,7 +214,7 @@ test "contracts that are over the greatest weight leave no blend" {
 
 test "terms that are all 0 or empty add no columns" {
   list("""
-    seller,grade,loads,tonnes_per_load,price_per_load,moisture,strong_fiber,contamination,contracted,min_order
+    {heading},contracted,min_order
     Ames,mixed paper,5,20,1000,10,40,3,,0
     Birch,old corrugated,4,20,2000,10,75,2,0,
     """)
@@ -232,7 +240,7 @@ test "terms that are all 0 or empty add no columns" {
 
 test "a contract for more loads than are on offer is refused" {
   list("""
-    seller,grade,loads,tonnes_per_load,price_per_load,moisture,strong_fiber,contamination,contracted
+    {heading},contracted
     Ames,mixed paper,5,20,1000,10,40,3,6
     Birch,old corrugated,4,20,2000,10,75,2,
     """)
@@ -243,7 +251,7 @@ test "a contract for more loads than are on offer is refused" {
 
 test "a seller's lines count together, and exactly on the cap meets it" {
   list("""
-    seller,grade,loads,tonnes_per_load,price_per_load,moisture,strong_fiber,contamination
+    {heading}
     Ames,mixed paper,4,20,1000,10,40,3
     Birch,old corrugated,4,20,2000,10,75,2
     Ames,old newsprint,4,20,1100,10,30,1
@@ -268,70 +276,19 @@ test "a seller's lines count together, and exactly on the cap meets it" {
 }
 
 test "contracts, minimum orders and the cap are kept together" {
-  list("""
-    seller,grade,loads,tonnes_per_load,price_per_load,moisture,strong_fiber,contamination,contracted,min_order
-    Ames Recycling,mixed paper,6,21.5,1290,14,34,4.8,1,2
-    Birch Street Depot,mixed paper,4,19.8,1310,10.5,41,3.1,,
-    County Transfer,old newsprint,4,22,1870,9,28,0.9,,2
-    Dunmore Fiber,old corrugated,6,20.4,2450,12,76,2.6,2,
-    Eastgate Markets,old corrugated,4,17.25,2190,8,79,1.4,,3
-    Dunmore Fiber,box cuttings,4,18.6,3160,7,88,0.3,,
-    """)
-  expect run_with("offers.csv --dry-tonnes 200 {quality} --max-seller-share 34") == 0
-  expect Stdout.out == """
-    This is the cheapest blend that meets the recipe.
-
-    Seller              Grade           Loads  Offered  Contracted  Min order  Dry tonnes       Cost
-    Ames Recycling      mixed paper         2        6           1          2      36.980   2,580.00
-    Birch Street Depot  mixed paper         3        4           0          0      53.163   3,930.00
-    Dunmore Fiber       old corrugated      2        6           2          0      35.904   4,900.00
-    Eastgate Markets    old corrugated      3        4           0          3      47.610   6,570.00
-    Dunmore Fiber       box cuttings        2        4           0          0      34.596   6,320.00
-    Total                                  12                                     208.253  24,300.00
-
-    New bill  24,300.00
-    Old bill  25,200.00  for a blend that misses the recipe on seller share, minimum orders
-
-    Tightest limits first                 Recipe      Blend     Room
-    share from Dunmore Fiber, at most   34.000 %   33.853 %  0.147 %
-    contamination, at most               2.500 %    2.462 %  0.038 %
-    strong fiber, at least              60.000 %   62.286 %  2.286 %
-    dry weight, at least               200.000 t  208.253 t  8.253 t
-    moisture, at most                   11.000 %   10.294 %  0.706 %
-
-    """
+  expect run_with("terms.csv --dry-tonnes 200 {quality} --max-seller-share 34") == 0
+  expect Stdout.out == terms_report
 }
 
 test "with no blend, each limit is left out in turn, in the table's own order" {
-  list("""
-    seller,grade,loads,tonnes_per_load,price_per_load,moisture,strong_fiber,contamination,contracted,min_order
-    Ames Recycling,mixed paper,6,21.5,1290,14,34,4.8,1,2
-    Birch Street Depot,mixed paper,4,19.8,1310,10.5,41,3.1,,
-    County Transfer,old newsprint,4,22,1870,9,28,0.9,,2
-    Dunmore Fiber,old corrugated,6,20.4,2450,12,76,2.6,2,
-    Eastgate Markets,old corrugated,4,17.25,2190,8,79,1.4,,3
-    Dunmore Fiber,box cuttings,4,18.6,3160,7,88,0.3,,
-    """)
   limits = "--max-moisture 11 --max-contamination 2.5 --min-strong-fiber 70 --max-dry-tonnes 220"
-  expect run_with("offers.csv --dry-tonnes 200 --max-seller-share 34 {limits}") == 1
-  expect Stdout.out == """
-    No blend of whole loads from these offers meets the recipe.
-
-    Old bill  27,050.00  for a blend that misses the recipe on seller share, minimum orders
-
-    Without              Cheapest bill
-    --max-dry-tonnes          no blend
-    --min-strong-fiber       20,180.00
-    --max-contamination       no blend
-    --max-moisture            no blend
-    --max-seller-share       26,750.00
-
-    """
+  expect run_with("terms.csv --dry-tonnes 200 --max-seller-share 34 {limits}") == 1
+  expect Stdout.out == no_blend_report
 }
 
 fn list_three_offers() {
   list("""
-    seller,grade,loads,tonnes_per_load,price_per_load,moisture,strong_fiber,contamination
+    {heading}
     Ames,mixed paper,5,20,1000,14,40,4
     Birch,old corrugated,3,20,2400,10,75,2
     County,old newsprint,4,20,1800,8,30,1
@@ -384,7 +341,7 @@ test "limits are never left out in pairs" {
 
 test "a row keeps the contracts and the minimum orders" {
   list("""
-    seller,grade,loads,tonnes_per_load,price_per_load,moisture,strong_fiber,contamination,contracted,min_order
+    {heading},contracted,min_order
     Ames,mixed paper,6,20,1000,10,40,3,,
     Birch,old corrugated,4,20,2000,10,75,2,,3
     Ames,old newsprint,2,20,1500,10,30,1,1,
@@ -460,21 +417,13 @@ test "a term's heading that's spelled as in the report is refused, with the righ
   (headings, right) =
     each(("Contracted,min_order", "contracted"), ("contracted,Min order", "min_order"))
 
-  list("""
-    seller,grade,loads,tonnes_per_load,price_per_load,moisture,strong_fiber,contamination,{headings}
-    Ames Recycling,mixed paper,6,21.5,1290,14,34,4.8,1,2
-    Birch Street Depot,mixed paper,4,19.8,1310,10.5,41,3.1,,
-    County Transfer,old newsprint,4,22,1870,9,28,0.9,,2
-    Dunmore Fiber,old corrugated,6,20.4,2450,12,76,2.6,2,
-    Eastgate Markets,old corrugated,4,17.25,2190,8,79,1.4,,3
-    Dunmore Fiber,box cuttings,4,18.6,3160,7,88,0.3,,
-    """)
+  Fs.files["offers.csv"] = terms_example.replace("contracted,min_order", headings)
   expect_refusal("--dry-tonnes 40", right)
 }
 
 test "a seller's lines count together, however its spaces and accents are typed" {
   list("""
-    seller,grade,loads,tonnes_per_load,price_per_load,moisture,strong_fiber,contamination
+    {heading}
     Ames Recycling,mixed,5,20,1000,10,40,3
     Ames\u{a0} Recycling\u{a0},news,5,20,1100,10,40,3
     Mu\u{308}ller,mixed,1,20,1200,10,40,3
@@ -504,7 +453,7 @@ test "a seller's lines count together, however its spaces and accents are typed"
 
 test "a seller that's left blank is refused, with its line" {
   list("""
-    seller,grade,loads,tonnes_per_load,price_per_load,moisture,strong_fiber,contamination
+    {heading}
     Ames,mixed,5,20,1000,10,40,3
     {each("", " ", "\u{a0}\u{3000}")},news,5,20,1100,10,40,3
     Birch,mixed,5,20,2000,10,40,3
@@ -514,7 +463,7 @@ test "a seller that's left blank is refused, with its line" {
 
 test "two ditto marks that would swallow a line are refused, with the first one's line" {
   list("""
-    seller,grade,loads,tonnes_per_load,price_per_load,moisture,strong_fiber,contamination,contracted,notes
+    {heading},contracted,notes
     Ames,mixed,5,20,1000,10,40,3,,call first
     Birch,mixed,5,20,1100,10,40,3,,"
     County,news,5,20,1900,10,40,3,3,"
@@ -524,7 +473,7 @@ test "two ditto marks that would swallow a line are refused, with the first one'
 
 test "a note may still have several lines, or many commas" {
   list("""
-    seller,grade,loads,tonnes_per_load,price_per_load,moisture,strong_fiber,contamination,contracted,contracted_2026,notes
+    {heading},contracted,contracted_2026,notes
     Ames,mixed,5,20,1000,10,40,3,,4,"call first,
     and ask about bales, wire, pallets, tarps, hours, gates"
     Birch,mixed,5,20,1100,10,40,3,,2,"1, 2, 3, 4, 5, 8, 9, 10 May"
@@ -551,7 +500,7 @@ test "a note may still have several lines, or many commas" {
 
 test "free loads aren't bought beyond the need" {
   list("""
-    seller,grade,loads,tonnes_per_load,price_per_load,moisture,strong_fiber,contamination
+    {heading}
     Ames Recycling,mixed paper,12,21.5,1290,14,34,4.8
     Birch Street Depot,mixed paper,100,19.8,0,10.5,41,3.1
     County Transfer,old newsprint,8,22,1870,9,28,0.9
