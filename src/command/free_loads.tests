@@ -34,3 +34,28 @@ test "free loads aren't bought beyond the need" {
 
     """
 }
+
+test "the old buyer's spare free loads are left out of a blend that's as cheap as any" {
+  list("""
+    {heading}
+    Ames,mixed paper,3,5,0,10,40,3
+    Birch,old corrugated,4,20,2000,10,75,2
+    """)
+  expect run_with("offers.csv --dry-tonnes 40") == 0
+  expect Stdout.out == """
+    This is the cheapest blend that meets the recipe.
+
+    Seller  Grade           Loads  Offered  Dry tonnes      Cost
+    Ames    mixed paper         1        3       4.500      0.00
+    Birch   old corrugated      2        4      36.000  4,000.00
+    Total                       3               40.500  4,000.00
+
+    New bill  4,000.00
+    Old bill  4,000.00
+    Saving        0.00
+
+    Tightest limits first    Recipe     Blend     Room
+    dry weight, at least   40.000 t  40.500 t  0.500 t
+
+    """
+}

@@ -93,3 +93,53 @@ test "a note may still have several lines, or many commas" {
 
     """
 }
+
+test "extra zeros, CR LF and a last line with no end are accepted" {
+  list(
+    "{heading},min_order\r\n"
+      + "Ames,mixed paper,3,20,900,10,40,3,4\r\n"
+      + "Birch,mixed paper,5,20.50000,1290.500,10.000,40,3,"
+  )
+  expect run_with("offers.csv --dry-tonnes 50") == 0
+  expect Stdout.out == """
+    This is the cheapest blend that meets the recipe.
+
+    Seller  Grade        Loads  Offered  Contracted  Min order  Dry tonnes      Cost
+    Birch   mixed paper      3        5           0          0      55.350  3,871.50
+    Total                    3                                      55.350  3,871.50
+
+    New bill  3,871.50
+    Old bill  2,700.00  for a blend that misses the recipe on minimum orders
+
+    Tightest limits first    Recipe     Blend     Room
+    dry weight, at least   50.000 t  55.350 t  5.350 t
+
+    """
+}
+
+test "names that differ in case, or by a zero-width space, are different sellers" {
+  list("""
+    {heading}
+    Ames,mixed paper,5,20,1000,10,40,3
+    Ames\u{200b},old newsprint,5,20,1100,10,30,1
+    ames,kraft,5,20,1200,10,90,1
+    """)
+  expect run_with("offers.csv --dry-tonnes 54 --max-seller-share 34") == 0
+  expect Stdout.out == """
+    This is the cheapest blend that meets the recipe.
+
+    Seller  Grade          Loads  Offered  Dry tonnes      Cost
+    Ames    mixed paper        1        5      18.000  1,000.00
+    Ames\u{200b}    old newsprint      1        5      18.000  1,100.00
+    ames    kraft              1        5      18.000  1,200.00
+    Total                      3               54.000  3,300.00
+
+    New bill  3,300.00
+    Old bill  3,000.00  for a blend that misses the recipe on seller share
+
+    Tightest limits first       Recipe     Blend     Room
+    dry weight, at least      54.000 t  54.000 t  0.000 t
+    share from Ames, at most  34.000 %  33.333 %  0.667 %
+
+    """
+}

@@ -182,3 +182,33 @@ test "contracts, minimum orders and the cap are kept together" {
   expect run_with("terms.csv --dry-tonnes 200 {quality} --max-seller-share 34") == 0
   expect Stdout.out == terms_report
 }
+
+test "limits that tie are in the order of the options, and of sellers that tie the first is shown" {
+  list("""
+    {heading}
+    Birch,kraft,3,20,3000,10,90,0
+    Ames,mixed paper,4,20,1000,10,40,0
+    Birch,old corrugated,4,20,2000,10,75,0
+    County,mixed paper,4,20,500,10,40,1
+    """)
+  limits = "--min-strong-fiber 0 --max-contamination 0 --max-seller-share 50"
+  expect run_with("offers.csv --dry-tonnes 72 {limits}") == 0
+  expect Stdout.out == """
+    This is the cheapest blend that meets the recipe.
+
+    Seller  Grade           Loads  Offered  Dry tonnes      Cost
+    Ames    mixed paper         2        4      36.000  2,000.00
+    Birch   old corrugated      2        4      36.000  4,000.00
+    Total                       4               72.000  6,000.00
+
+    New bill  6,000.00
+    Old bill  4,000.00  for a blend that misses the recipe on seller share
+
+    Tightest limits first        Recipe     Blend      Room
+    dry weight, at least       72.000 t  72.000 t   0.000 t
+    contamination, at most      0.000 %   0.000 %   0.000 %
+    share from Birch, at most  50.000 %  50.000 %   0.000 %
+    strong fiber, at least      0.000 %  57.500 %  57.500 %
+
+    """
+}
