@@ -7,12 +7,13 @@ import ./standing {
   Standing, goes_before, is_ranking, missed, most_from_one_seller, standing, supplied_by_sellers,
   top_seller, top_seller_decides_the_cap, valid_meets_every_limit,
 }
+import ./units { dry_units_per_kilogram, whole_share }
 
 pub type Blend {
   pub readonly loads: List<Int>,  // from each lot
   pub readonly cents: i128,
   pub readonly kilograms: i128,  // as delivered
-  pub readonly dry: i128,        // in units of DryTonnes, of which a kilogram has 10,000
+  pub readonly dry: i128,        // in units of DryTonnes
   pub readonly keeps_min_orders: Bool,
 
   // The seller that supplies the most dry weight, or the first in the file of those that tie.
@@ -98,11 +99,11 @@ pub spec fn Reading.exact(self) -> Standing {
 // Returns none if the recipe doesn't set this limit.
 fn Blend.reading(self, recipe: Recipe, limit: Limit) -> Reading? {
   (amount, base) = match limit {
-    :min_dry | :max_dry => (@dry, i128(10_000))
+    :min_dry | :max_dry => (@dry, i128(dry_units_per_kilogram))
     :min_strong_fiber => (@strong_fiber, @dry)
     :max_contamination => (@contamination, @dry)
     :max_moisture => (@moisture, @kilograms)
-    :max_seller_share => (10_000 * @top_seller_dry, @dry)
+    :max_seller_share => (whole_share * @top_seller_dry, @dry)
   }
 
   Reading { limit, allowed: try recipe.allowed(limit), amount, base }

@@ -7,14 +7,15 @@ part proofs/cap
 import ./bound { Weight }
 import ./problem { exact_total, total, total_of_mix }
 import ./sellers { Sellers, only_from }
+import ./units { whole_share }
 
-// No seller supplies more than `share` ten-thousandths of the loads' total weight.
+// No seller supplies more than `share`, out of `whole_share`, of the loads' total weight.
 pub data Cap { share: Int, per_load: List<Int>, sellers: Sellers }
   where per_load.size == sellers.of_offer.size
 
 pub spec fn is_under(cap: Cap, loads: [Int]) -> Bool {
   every seller in 0..cap.sellers.count {
-    10_000 * exact_total(only_from(cap.sellers, seller, cap.per_load), loads)
+    whole_share * exact_total(only_from(cap.sellers, seller, cap.per_load), loads)
       <= cap.share * exact_total(cap.per_load, loads)
   }
 }
@@ -24,7 +25,7 @@ pub fn Cap.allows(self, loads: [Int]) -> Bool {
   claim result == is_under(self, loads)
 
   most = @share * total(@per_load, loads)
-  @sellers.totals(@per_load, loads).all(supplied => 10_000 * supplied <= most)
+  @sellers.totals(@per_load, loads).all(supplied => whole_share * supplied <= most)
 }
 
 // Adds up the sellers' rows, each times its weight. A row has what each load does for the room that
@@ -43,6 +44,6 @@ pub fn Cap.weighted_row(self, weights: [Weight]) -> List<i128> {
   for_all = @share * weights.sum(weight => i128(weight))
   List.filled_by(
     @per_load.size,
-    at => @per_load[at] * (for_all - 10_000 * weights[@sellers.of_offer[at]]),
+    at => @per_load[at] * (for_all - whole_share * weights[@sellers.of_offer[at]]),
   )
 }

@@ -9,6 +9,7 @@ import random
 import ./bundle { Bundle, Menu }
 import ./cap { Cap }
 import ./problem { Problem, Range }
+import ./units { whole_share }
 
 // Work is counted in bundles that are looked at. For each unit of effort, there's this much of it
 // for each offer, which takes about a tenth as long as one branch of the search.
@@ -70,7 +71,7 @@ fn Hunt.new(problem: Problem, cap: Cap, take menus: List<Menu>, to_beat: i128?) 
   least = problem.rows.map(row => F64(row.least))
 
   // A ceiling has to allow the contracts, and gains nothing by being below the least order's cap.
-  var lowest = least[0] * share / 10_000.0
+  var lowest = least[0] * share / F64(whole_share)
   for menu in menus { lowest = max(lowest, menu.bundles[0].weight) }
   var weights = menus.flat_map(menu => menu.bundles.map(bundle => max(bundle.weight, lowest)))
   weights.sort_by(weight => weight)
@@ -101,7 +102,9 @@ fn typical(numbers: [Int]) -> F64 {
 }
 
 // What a blend has to weigh, for a seller that's on this ceiling to be under the cap.
-fn Hunt.least_weight(self, ceiling: F64) -> F64 { max(@least[0], 10_000.0 * ceiling / @share) }
+fn Hunt.least_weight(self, ceiling: F64) -> F64 {
+  max(@least[0], F64(whole_share) * ceiling / @share)
+}
 
 // Returns the ceiling that may save the most for each of its tries. Until there's a bill to beat,
 // that's the one with the fewest tries, and then the lowest floor.

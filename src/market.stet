@@ -5,10 +5,11 @@ import ./old_buyer { DryTonnes, OldBuyer }
 import ./recipe { Recipe }
 import ./rules
 import ./sellers { Sellers, only_from }
+import ./units { whole_share }
 
 // An offer, and the dry weight of one of its loads.
 pub type Lot { pub readonly offer: Offer, pub readonly dry: DryTonnes }
-  claim @dry.units == @offer.tonnes_per_load.units * (10_000 - @offer.moisture.units)
+  claim @dry.units == rules.dry_weight(@offer)
 
 pub type PythonError =
   | raised(Text)
@@ -29,7 +30,7 @@ pub fn convert(offers: [Offer]) -> List<Lot> {
   if weights.size != offers.size { fail PythonError.wrong_dry_weight }
   var lots = List<Lot>()
   for at, offer in offers {
-    if weights[at].units != offer.tonnes_per_load.units * (10_000 - offer.moisture.units) {
+    if weights[at].units != offer.tonnes_per_load.units * (whole_share - offer.moisture.units) {
       fail PythonError.wrong_dry_weight
     }
 

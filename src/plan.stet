@@ -11,6 +11,7 @@ import ./rules { bill, is_valid }
 import ./search
 import ./spare
 import ./terms { Terms, keeps }
+import ./units { dry_units_per_kilogram }
 
 pub type Verdict =
   | cheapest(Blend)
@@ -123,8 +124,8 @@ fn as_row(lots: [Lot], limit: Limit, allowed: Int) -> Row {
   }
 
   least = match limit {
-    :min_dry => allowed * 10_000
-    :max_dry => -allowed * 10_000
+    :min_dry => allowed * dry_units_per_kilogram
+    :max_dry => -allowed * dry_units_per_kilogram
     :min_strong_fiber | :max_contamination | :max_moisture | :max_seller_share => 0
   }
 

@@ -7,6 +7,7 @@ import ./recipe { Limit, Recipe }
 import ./rules
 import ./standing { valid_meets_every_limit }
 import ./trial { Trial, is_priced }
+import ./units { dry_units_per_kilogram }
 import ./wording { is_table }
 
 pub fn render(
@@ -274,7 +275,7 @@ fn rounded(amount: i128, base: i128) -> i128 {
   (2 * amount + base) / (2 * base)
 }
 
-fn dry_tonnes(units: i128) -> Text { decimal(rounded(units, 10_000), 3) }
+fn dry_tonnes(units: i128) -> Text { decimal(rounded(units, dry_units_per_kilogram), 3) }
 
 fn money(cents: i128) -> Text { decimal(cents, 2) }
 

@@ -13,6 +13,7 @@ import ./bound { Weight, Weights }
 import ./inverse { Inverse, Key, all_but }
 import ./problem { Problem, Region }
 import ./sellers { Sellers }
+import ./units { whole_share }
 
 const tolerance = 1e-9
 
@@ -54,7 +55,7 @@ pub fn Simplex.new(problem: Problem) -> Simplex {
     rows.push(Scaled.of(cap.per_load, problem.offered))
     least.push(0.0)
     sellers = cap.sellers
-    share = F64(cap.share) / 10_000.0
+    share = F64(cap.share) / F64(whole_share)
   }
 
   rows.push(Scaled.of(problem.offered.map(_ => 1), problem.offered))
@@ -294,13 +295,13 @@ const two_to_60 = 1_152_921_504_606_846_976
 fn Simplex.whole_weights(self, bill: F64, duals: [F64]) -> Weights {
   weights = List.filled_by(@rows.size, row => duals[row] / @rows[row].scale)
 
-  // The exact rows for the sellers count ten-thousandths.
-  sellers = duals[@rows.size..].map(dual => dual / (10_000.0 * @rows[@weight_row()].scale))
+  // The exact rows for the sellers count hundredths of a percent.
+  sellers = duals[@rows.size..].map(dual => dual / (F64(whole_share) * @rows[@weight_row()].scale))
   var reach = bill * @prices.reach
   for row, weight in weights { reach += weight.abs() * @rows[row].reach }
   for row, least in @least { reach += (weights[row] * least).abs() }
   for weight in sellers {
-    reach += weight.abs() * 10_000.0 * @rows[@weight_row()].reach
+    reach += weight.abs() * F64(whole_share) * @rows[@weight_row()].reach
   }
 
   // A basis that can't be inverted leaves no usable weights. Those of 0 show nothing.

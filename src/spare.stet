@@ -3,6 +3,7 @@
 import ./cap { is_under }
 import ./problem { Problem, exact_total, is_blend, total, total_of_first }
 import ./sellers { only_from }
+import ./units { whole_share }
 
 // Whether one of an offer's free loads, or all of them, could be left out of a blend.
 pub spec fn has_spare(problem: Problem, loads: [Int], offer: Int) -> Bool {
@@ -143,7 +144,7 @@ fn Tally.meets_limits(self, problem: Problem) -> Bool {
 
   (every at in 0..@in_rows.size { @in_rows[at] >= problem.rows[at].least })
     and (problem.cap is not some(cap)
-      or @by_seller.all(supplied => 10_000 * supplied <= cap.share * @weight))
+      or @by_seller.all(supplied => whole_share * supplied <= cap.share * @weight))
 }
 
 proof fn total_after_change(per_load: [Int], loads: [Int], offer: Int, to: Int, offers: Int) {

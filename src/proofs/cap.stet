@@ -3,7 +3,7 @@ part of cap
 
 spec fn seller_row(cap: Cap, seller: Int) -> [Int] {
   range_list(0, cap.per_load.size).map(at => {
-    cap.share * cap.per_load[at] - 10_000 * only_from(cap.sellers, seller, cap.per_load)[at]
+    cap.share * cap.per_load[at] - whole_share * only_from(cap.sellers, seller, cap.per_load)[at]
   })
 }
 
@@ -13,7 +13,7 @@ spec fn first_rows(cap: Cap, weights: [Weight], count: Int) -> [Int] {
   range_list(0, cap.per_load.size).map(at => {
     seller = cap.sellers.of_offer[at]
     own = if seller < count { weights[seller] } else { 0 }
-    cap.per_load[at] * (cap.share * weights[..count].sum() - 10_000 * own)
+    cap.per_load[at] * (cap.share * weights[..count].sum() - whole_share * own)
   })
 }
 
@@ -32,7 +32,7 @@ proof fn first_rows_hold(cap: Cap, weights: [Weight], loads: [Int], count: Int) 
     row = seller_row(cap, last)
     own = only_from(cap.sellers, last, cap.per_load)
     first_rows_hold(cap, weights, loads, last)
-    total_of_mix(row, cap.share, cap.per_load, -10_000, own, loads, loads.size)
+    total_of_mix(row, cap.share, cap.per_load, -whole_share, own, loads, loads.size)
     prove exact_total(row, loads) >= 0
     prove weights[..count].sum() == weights[..last].sum() + weights[last]
     total_of_mix(sum, 1, first_rows(cap, weights, last), weights[last], row, loads, loads.size)

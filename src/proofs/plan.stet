@@ -32,8 +32,8 @@ spec fn total_margin(lots: [Lot], limit: Limit, allowed: Int, loads: [Int]) -> I
 spec fn meets_limit(lots: [Lot], limit: Limit, allowed: Int, loads: [Int]) -> Bool {
   room = total_margin(lots, limit, allowed, loads)
   match limit {
-    :min_dry => room >= allowed * 10_000
-    :max_dry => room >= -allowed * 10_000
+    :min_dry => room >= allowed * dry_units_per_kilogram
+    :max_dry => room >= -allowed * dry_units_per_kilogram
     :min_strong_fiber | :max_contamination | :max_moisture | :max_seller_share => room >= 0
   }
 }
