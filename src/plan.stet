@@ -1,17 +1,15 @@
-// Decides what to buy: turns a recipe into the search's rows, and its outcome into a verdict.
-part proofs/plan
-
+// Decides what to buy: turns a recipe into the search's problem, and its outcome into a verdict.
 import ./blend { Blend, adds_up }
 import ./cap { Cap, is_under }
 import ./market { Lot }
 import ./offer { Offer }
-import ./problem { Problem, Row, exact_total, is_blend, total_of_mix, trunk_size }
-import ./recipe { Limit, Recipe }
+import ./problem { Problem, is_blend, trunk_size }
+import ./recipe { Recipe }
+import ./rows
 import ./rules { bill, is_valid }
 import ./search
 import ./spare
 import ./terms { Terms, keeps }
-import ./units { dry_units_per_kilogram }
 
 pub type Verdict =
   | cheapest(Blend)
@@ -79,14 +77,11 @@ fn as_problem(lots: [Lot], recipe: Recipe) -> Problem {
   claim result.offered == lots.map(lot => lot.offer.loads)
   claim every loads: List<Int> { is_blend(result, loads) == is_valid(lots, recipe, loads) }
 
-  rows = Limit.all
-    .filter(limit => limit != :max_seller_share)
-    .filter_map(limit => as_row(lots, limit, try recipe.allowed(limit)))
   Problem {
     prices: lots.map(lot => lot.offer.price_per_load.units),
     offered: lots.map(lot => lot.offer.loads),
     terms: lots.map(lot => as_terms(lot.offer)),
-    rows,
+    rows: rows.of_recipe(lots, recipe),
     cap: recipe.max_seller_share.map(share => as_cap(lots, share.units)),
   }
 }
@@ -108,42 +103,4 @@ fn as_cap(lots: [Lot], share: Int) -> Cap {
 
   prove lots.map(lot => lot.dry.units) == rules.dry_weights(lots)
   Cap { share, per_load: lots.map(lot => lot.dry.units), sellers: market.sellers_of(lots) }
-}
-
-fn as_row(lots: [Lot], limit: Limit, allowed: Int) -> Row {
-  claim result.per_load.size == lots.size
-  claim every loads: List<Int> {
-    if loads.size == lots.size {
-      (exact_total(result.per_load, loads) >= result.least)
-        == meets_limit(lots, limit, allowed, loads)
-    }
-  } by {
-    if loads.size == lots.size {
-      total_of_margins(lots, limit, allowed, result.per_load, loads)
-    }
-  }
-
-  least = match limit {
-    :min_dry => allowed * dry_units_per_kilogram
-    :max_dry => -allowed * dry_units_per_kilogram
-    :min_strong_fiber | :max_contamination | :max_moisture | :max_seller_share => 0
-  }
-
-  Row { per_load: lots.map(lot => margin(lot, limit, allowed)), least }
-}
-
-// What one load does for a limit. A limit on a share holds when the loads' margins add up to 0 or
-// more, which needs no division.
-fn margin(lot: Lot, limit: Limit, allowed: Int) -> Int {
-  claim result == exact_margin(lot, limit, allowed)
-
-  offer = lot.offer
-  match limit {
-    :min_dry => lot.dry.units
-    :max_dry => -lot.dry.units
-    :min_strong_fiber => lot.dry.units * (offer.strong_fiber.units - allowed)
-    :max_contamination => lot.dry.units * (allowed - offer.contamination.units)
-    :max_moisture => offer.tonnes_per_load.units * (allowed - offer.moisture.units)
-    :max_seller_share => panic("the cap isn't a single row")
-  }
 }
