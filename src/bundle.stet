@@ -1,7 +1,6 @@
 // Lists some of the ways to buy whole loads from each seller, for ceiling.stet to choose among.
 import ./cap { Cap }
 import ./problem { Problem, Range }
-import ./units { whole_share }
 
 // One way to buy from a seller, which is on offer and keeps our terms.
 pub data Bundle {
@@ -23,7 +22,7 @@ pub fn Menu.under(self, ceiling: F64) -> [Bundle] {
 pub fn menus(problem: Problem, cap: Cap, fractional: [F64], count: Int) -> List<Menu> {
   var lines = List.filled(cap.sellers.count, List<Int>()), on_cap = 0.0
   for offer, seller in cap.sellers.of_offer {
-    on_cap += fractional[offer] * F64(cap.per_load[offer]) * F64(cap.share) / F64(whole_share)
+    on_cap += cap.share_of(fractional[offer] * F64(cap.per_load[offer]))
     can_sell = problem.offered[offer] >= max(problem.terms[offer].min_order, 1)
     if can_sell { lines[seller].push(offer) }
   }

@@ -24,8 +24,22 @@ pub fn Cap.allows(self, loads: [Int]) -> Bool {
   require loads.size == @per_load.size
   claim result == is_under(self, loads)
 
-  most = @share * total(@per_load, loads)
-  @sellers.totals(@per_load, loads).all(supplied => whole_share * supplied <= most)
+  @allows_totals(@sellers.totals(@per_load, loads), total(@per_load, loads))
+}
+
+// Takes the weight from each seller, and that from them all.
+pub fn Cap.allows_totals(self, by_seller: [i128], weight: i128) -> Bool {
+  most = @share * weight
+  by_seller.all(supplied => whole_share * supplied <= most)
+}
+
+// The most that one seller may supply, in a blend of this weight. This and `weight_needed_for` are
+// in floating point, so they're only for guessing.
+pub fn Cap.share_of(self, weight: F64) -> F64 { weight * F64(@share) / F64(whole_share) }
+
+// What a blend has to weigh, for one seller to supply this much of it.
+pub fn Cap.weight_needed_for(self, supplied: F64) -> F64 {
+  F64(whole_share) * supplied / F64(@share)
 }
 
 // Adds up the sellers' rows, each times its weight. A row has what each load does for the room that

@@ -9,7 +9,6 @@ import random
 import ./bundle { Bundle, Menu }
 import ./cap { Cap }
 import ./problem { Problem, Range }
-import ./units { whole_share }
 
 // Work is counted in bundles that are looked at. For each unit of effort, there's this much of it
 // for each offer, which takes about a tenth as long as one branch of the search.
@@ -35,7 +34,7 @@ type Ceiling {
 
 type Hunt {
   menus: List<Menu>,
-  share: F64,
+  cap: Cap,
   least: List<F64>,  // for each row, starting with the one that weighs the loads
   scales: List<F64>,  // for each row, a typical price over the square of a typical load's amount
   ceilings: List<Ceiling>,  // that may still beat the best, with the lowest first
@@ -67,11 +66,10 @@ pub fn propose(problem: Problem, fractional: [F64], effort: Int, to_beat: i128?)
 fn Hunt.new(problem: Problem, cap: Cap, take menus: List<Menu>, to_beat: i128?) -> Hunt {
   require problem.rows.first()?.per_load == cap.per_load
 
-  share = F64(cap.share)
   least = problem.rows.map(row => F64(row.least))
 
   // A ceiling has to allow the contracts, and gains nothing by being below the least order's cap.
-  var lowest = least[0] * share / F64(whole_share)
+  var lowest = cap.share_of(least[0])
   for menu in menus { lowest = max(lowest, menu.bundles[0].weight) }
   var weights = menus.flat_map(menu => menu.bundles.map(bundle => max(bundle.weight, lowest)))
   weights.sort_by(weight => weight)
@@ -80,7 +78,7 @@ fn Hunt.new(problem: Problem, cap: Cap, take menus: List<Menu>, to_beat: i128?) 
   price = typical(problem.prices)
   var hunt = Hunt {
     menus,
-    share,
+    cap,
     least,
     scales: problem.rows.map(row => price / typical(row.per_load).powi(2)),
     ceilings: weights.map(weight => Ceiling { weight }),
@@ -102,9 +100,7 @@ fn typical(numbers: [Int]) -> F64 {
 }
 
 // What a blend has to weigh, for a seller that's on this ceiling to be under the cap.
-fn Hunt.least_weight(self, ceiling: F64) -> F64 {
-  max(@least[0], F64(whole_share) * ceiling / @share)
-}
+fn Hunt.least_weight(self, ceiling: F64) -> F64 { max(@least[0], @cap.weight_needed_for(ceiling)) }
 
 // Returns the ceiling that may save the most for each of its tries. Until there's a bill to beat,
 // that's the one with the fewest tries, and then the lowest floor.

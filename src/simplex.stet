@@ -43,23 +43,23 @@ pub type Simplex {
   prices: Scaled,
   rows: List<Scaled>,
   least: List<F64>,
-  sellers: Sellers,  // With no cap, there are none.
-  share: F64,
+  sellers: Sellers,   // With no cap, there are none.
+  cap_fraction: F64,  // of the weight that one seller may supply, from 0 to 1
 }
 
 pub fn Simplex.new(problem: Problem) -> Simplex {
   var rows = problem.rows.map(row => Scaled.of(row.per_load, problem.offered))
   var least = problem.rows.map(row => F64(row.least))
-  var sellers = Sellers { of_offer: [], count: 0 }, share = 1.0
+  var sellers = Sellers { of_offer: [], count: 0 }, cap_fraction = 1.0
   if problem.cap is some(cap) {
     rows.push(Scaled.of(cap.per_load, problem.offered))
     least.push(0.0)
     sellers = cap.sellers
-    share = F64(cap.share) / F64(whole_share)
+    cap_fraction = cap.share_of(1.0)
   }
 
   rows.push(Scaled.of(problem.offered.map(_ => 1), problem.offered))
-  Simplex { prices: Scaled.of(problem.prices, problem.offered), rows, least, sellers, share }
+  Simplex { prices: Scaled.of(problem.prices, problem.offered), rows, least, sellers, cap_fraction }
 }
 
 // These are only there under a cap.
@@ -166,7 +166,7 @@ fn Simplex.entry(self, row: Int, variable: Int) -> F64 {
     return if variable < offers { @rows[row].values[variable] } else { 0.0 }
   }
 
-  if variable == @total_of(@weight_row()) { return @share }
+  if variable == @total_of(@weight_row()) { return @cap_fraction }
   is_its_own = variable < offers and row == @seller_row(@sellers.of_offer[variable])
   if is_its_own { -@rows[@weight_row()].values[variable] } else { 0.0 }
 }
@@ -183,7 +183,7 @@ fn Simplex.combine(self, factors: [F64]) -> List<F64> {
   for row, factor in factors { sum[offers + row] = -factor }
   if @sellers.count > 0 {
     by_seller = factors[@rows.size..]
-    sum[@total_of(@weight_row())] += @share * by_seller.sum()
+    sum[@total_of(@weight_row())] += @cap_fraction * by_seller.sum()
     for at, weight in @rows[@weight_row()].values {
       sum[at] -= by_seller[@sellers.of_offer[at]] * weight
     }
@@ -249,7 +249,7 @@ fn Simplex.place_basic(self, edit variables: [Variable], basis: [Int], inverse: 
   }
 
   if @sellers.count > 0 {
-    most = @share * variables[@total_of(@weight_row())].value
+    most = @cap_fraction * variables[@total_of(@weight_row())].value
     for total in variables[@total_of(@seller_row(0))..] { excesses.push(most - total.value) }
     for at, weight in @rows[@weight_row()].values {
       excesses[@seller_row(@sellers.of_offer[at])] -= weight * variables[at].value

@@ -3,7 +3,6 @@
 import ./cap { is_under }
 import ./problem { Problem, exact_total, is_blend, total, total_of_first }
 import ./sellers { only_from }
-import ./units { whole_share }
 
 // Whether one of an offer's free loads, or all of them, could be left out of a blend.
 pub spec fn has_spare(problem: Problem, loads: [Int], offer: Int) -> Bool {
@@ -143,8 +142,7 @@ fn Tally.meets_limits(self, problem: Problem) -> Bool {
       and (problem.cap is not some(cap) or is_under(cap, @loads)))
 
   (every at in 0..@in_rows.size { @in_rows[at] >= problem.rows[at].least })
-    and (problem.cap is not some(cap)
-      or @by_seller.all(supplied => whole_share * supplied <= cap.share * @weight))
+    and (problem.cap is not some(cap) or cap.allows_totals(@by_seller, @weight))
 }
 
 proof fn total_after_change(per_load: [Int], loads: [Int], offer: Int, to: Int, offers: Int) {
