@@ -55,9 +55,7 @@ fn weighted_bound(problem: Problem, region: Region, weights: Weights) -> i128 {
     subtract(edit net_prices, row.per_load, weight)
   }
 
-  if problem.cap is some(cap) {
-    subtract_weighted(edit net_prices, cap.weighted_row(weights.sellers))
-  }
+  if problem.cap is some(cap) { cap.subtract_rows(edit net_prices, weights.sellers) }
 
   bound + least_total(net_prices, region)
 }
@@ -96,20 +94,6 @@ fn subtract(edit net_prices: [i128], per_load: [Int], weight: i128) {
   }
 
   for at, amount in per_load { net_prices[at] -= i128(amount) * weight }
-}
-
-fn subtract_weighted(edit net_prices: [i128], per_load: [i128]) {
-  require per_load.size == net_prices.size
-  claim every loads: List<Int> {
-    if loads.size == per_load.size {
-      exact_total(net_prices, loads)
-        == exact_total(old net_prices, loads) - exact_total(per_load, loads)
-    }
-  } by {
-    total_of_mix(net_prices, 1, old net_prices, -1, per_load, loads, loads.size)
-  }
-
-  for at, amount in per_load { net_prices[at] -= amount }
 }
 
 fn least_total(net_prices: [i128], region: Region) -> i128 {

@@ -1,5 +1,6 @@
 // Lists some of the ways to buy whole loads from each seller, for ceiling.stet to choose among.
 import ./cap { Cap }
+import ./floats { sum_of_products }
 import ./problem { Problem, Range }
 
 // One way to buy from a seller, which is on offer and keeps our terms.
@@ -44,9 +45,11 @@ pub fn menus(problem: Problem, cap: Cap, fractional: [F64], count: Int) -> List<
 
     bundles = found.map(loads => Bundle {
       loads,
-      cost: add_up(problem.prices, offers, loads),
-      weight: add_up(cap.per_load, offers, loads),
-      in_rows: problem.rows.map(row => add_up(row.per_load, offers, loads)),
+      cost: sum_of_products(loads, line => F64(problem.prices[offers[line]])),
+      weight: sum_of_products(loads, line => F64(cap.per_load[offers[line]])),
+      in_rows: problem.rows.map(
+        row => sum_of_products(loads, line => F64(row.per_load[offers[line]]))
+      ),
     })
 
     Menu { offers, bundles: bundles.sorted_by(bundle => bundle.weight) }
@@ -85,9 +88,3 @@ fn allowed(problem: Problem, offer: Int, loads: Int) -> Int {
 }
 
 fn whole(loads: F64) -> Int { loads.round().to_int_clamped(0, Int.max_value()) }
-
-fn add_up(per_load: [Int], offers: [Int], loads: [Int]) -> F64 {
-  var sum = 0.0
-  for line, offer in offers { sum += F64(per_load[offer]) * F64(loads[line]) }
-  sum
-}

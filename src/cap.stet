@@ -42,22 +42,31 @@ pub fn Cap.weight_needed_for(self, supplied: F64) -> F64 {
   F64(whole_share) * supplied / F64(@share)
 }
 
-// Adds up the sellers' rows, each times its weight. A row has what each load does for the room that
-// its seller has under the cap.
-pub fn Cap.weighted_row(self, weights: [Weight]) -> List<i128> {
-  require weights.size == @sellers.count
-  claim result.size == @per_load.size
+// Takes each seller's row, times its weight, off the net prices of bound.stet. A row has what each
+// load does for the room that its seller has under the cap.
+pub fn Cap.subtract_rows(self, edit net_prices: [i128], weights: [Weight]) {
+  require weights.size == @sellers.count, net_prices.size == @per_load.size
   claim every loads: List<Int> {
-    if loads.size == @per_load.size and is_under(self, loads) { exact_total(result, loads) >= 0 }
+    if loads.size == @per_load.size and is_under(self, loads) {
+      exact_total(net_prices, loads) <= exact_total(old net_prices, loads)
+    }
   } by {
     if loads.size == @per_load.size and is_under(self, loads) {
       first_rows_hold(self, weights, loads, weights.size)
+      total_of_mix(
+        net_prices,
+        1,
+        old net_prices,
+        -1,
+        first_rows(self, weights, weights.size),
+        loads,
+        loads.size,
+      )
     }
   }
 
   for_all = @share * weights.sum(weight => i128(weight))
-  List.filled_by(
-    @per_load.size,
-    at => @per_load[at] * (for_all - whole_share * weights[@sellers.of_offer[at]]),
-  )
+  for at, seller in @sellers.of_offer {
+    net_prices[at] -= @per_load[at] * (for_all - whole_share * weights[seller])
+  }
 }

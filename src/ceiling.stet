@@ -8,6 +8,7 @@
 import random
 import ./bundle { Bundle, Menu }
 import ./cap { Cap }
+import ./floats { sum_of_products }
 import ./problem { Problem, Range }
 
 // Work is counted in bundles that are looked at. For each unit of effort, there's this much of it
@@ -134,8 +135,8 @@ fn Hunt.least_sums(self, value: fn(Bundle) -> F64) -> List<F64> {
 // As in bound.stet, any worth that's put on each row's surplus gives a floor. One ceiling's figures
 // suit those near it too, so most ceilings are ruled out with no try of their own.
 fn Hunt.raise_floors(edit self, worth: [F64]) {
-  sums = @least_sums(bundle => bundle.cost - weighted(bundle.in_rows, worth))
-  others = weighted(@least[1..], worth[1..])
+  sums = @least_sums(bundle => bundle.cost - sum_of_products(bundle.in_rows, row => worth[row]))
+  others = sum_of_products(@least[1..], row => worth[1 + row])
   for at, sum in sums {
     floor = sum + worth[0] * @least_weight(@ceilings[at].weight) + others
     @ceilings[at].floor = max(@ceilings[at].floor, floor)
@@ -143,12 +144,6 @@ fn Hunt.raise_floors(edit self, worth: [F64]) {
 
   highest = @ceilings[sums.size - 1].weight
   @work += sums.size + @menus.sum(menu => menu.under(highest).size)
-}
-
-fn weighted(amounts: [F64], weights: [F64]) -> F64 {
-  var sum = 0.0
-  for at, amount in amounts { sum += amount * weights[at] }
-  sum
 }
 
 // Returns the part of each menu that's under a ceiling, and not so light that the other sellers

@@ -20,8 +20,8 @@ pub type Inverse {
 }
 
 pub fn Inverse.of(size: Size, take keys: List<Key>, entry: fn(Int, Int) -> F64) -> Inverse {
-  rows = all_but(size, keys.map(key => key.row))
-  columns = all_but(size, keys.map(key => key.column))
+  rows = numbers_except(size, keys.map(key => key.row))
+  columns = numbers_except(size, keys.map(key => key.column))
   var in_key_rows = List<Link>(), in_key_columns = List<Link>()
   for key in keys {
     for at in 0..rows.size {
@@ -54,7 +54,7 @@ pub fn Inverse.of(size: Size, take keys: List<Key>, entry: fn(Int, Int) -> F64) 
 }
 
 // Returns the numbers below `size` that aren't taken, in order.
-pub fn all_but(size: Size, taken: [Int]) -> List<Int> {
+pub fn numbers_except(size: Size, taken: [Int]) -> List<Int> {
   var numbers = List.filled_by(size, number => number)
   for number in taken { numbers[number] = -1 }
   numbers.retain(number => number >= 0)

@@ -1,6 +1,7 @@
 // Ways to get from a fractional blend to whole loads. They only propose a purchase, which the
 // search checks in exact arithmetic, so nothing depends on their being right.
 import random
+import ./floats { sum_of_products }
 import ./problem { Problem, Range, Region }
 import ./simplex { Simplex, Solution }
 import ./terms { Terms }
@@ -82,9 +83,7 @@ fn unsettled(problem: Problem, loads: [F64]) -> List<Int> {
 
 fn cost(problem: Problem, solution: Solution) -> F64 {
   loads = solution.loads else return F64.infinity()
-  var sum = 0.0
-  for offer, taken in loads { sum += taken * F64(problem.prices[offer]) }
-  sum
+  sum_of_products(loads, offer => F64(problem.prices[offer]))
 }
 
 // Returns the purchases that have all but a few of a fractional blend's whole loads.
@@ -96,8 +95,8 @@ fn keeping_most(problem: Problem, loads: [F64], edit rng: random.Rng) -> Region 
   }
 
   for _ in 0..rng.below(max_freed + 1) {
-    spare = offers_where(problem, at => region.loads[at].low > problem.terms[at].least)
-    offer = rng.choice(spare) else break
+    above_least = offers_where(problem, at => region.loads[at].low > problem.terms[at].least)
+    offer = rng.choice(above_least) else break
     region.loads[offer].low = kept(problem.terms[offer], region.loads[offer].low - 1)
   }
 

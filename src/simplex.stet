@@ -10,7 +10,7 @@
 // each seller, whose total is the cap's share of that weight, less the seller's own. The sellers'
 // rows are nearly all zeros, so they aren't written out.
 import ./bound { Weight, Weights }
-import ./inverse { Inverse, Key, all_but }
+import ./inverse { Inverse, Key, numbers_except }
 import ./problem { Problem, Region }
 import ./sellers { Sellers }
 import ./units { whole_share }
@@ -79,7 +79,7 @@ pub fn Simplex.first_basis(self) -> Basis {
 
 fn Simplex.unpack(self, basis: Basis) -> List<Int> {
   var variables = copy basis.variables
-  for seller in all_but(@sellers.count, basis.on_cap) {
+  for seller in numbers_except(@sellers.count, basis.on_cap) {
     variables.push(@total_of(@seller_row(seller)))
   }
 
@@ -91,7 +91,7 @@ fn Simplex.pack(self, take variables: List<Int>) -> Basis {
   first = @total_of(@seller_row(0))
   below_cap = variables.filter(variable => variable >= first).map(variable => variable - first)
   variables.retain(variable => variable < first)
-  Basis { variables, on_cap: all_but(@sellers.count, below_cap) }
+  Basis { variables, on_cap: numbers_except(@sellers.count, below_cap) }
 }
 
 // `loads` is none if the region seems to have no fractional blend.

@@ -19,21 +19,22 @@ pub fn leave_out(problem: Problem, loads: [Int]) -> List<Int> {
   claim exact_total(problem.prices, result) == exact_total(problem.prices, loads)
   claim every offer in 0..result.size { not has_spare(problem, result, offer) }
 
-  var free = List.filled_by(loads.size, offer => offer), tally = Tally.of(problem, loads)
+  offers = List.filled_by(loads.size, offer => offer)
+  var free = offers.filter(offer => problem.prices[offer] == 0), tally = Tally.of(problem, loads)
 
   // Fewer loads from one offer can make room to take fewer from another, so this goes round until
   // nothing changes.
   loop {
-    invariant tally.is_trimmed_from(problem, loads)
-    invariant every offer in free { 0 <= offer < loads.size }
+    invariant tally.is_blend_with_bill_of(problem, loads)
+    invariant every offer in free { 0 <= offer < loads.size and problem.prices[offer] == 0 }
     invariant every offer in 0..loads.size {
       if problem.prices[offer] == 0 and tally.loads[offer] > 0 { free.has(offer) }
     }
 
-    free.retain(offer => problem.prices[offer] == 0 and tally.loads[offer] > 0)
+    free.retain(offer => tally.loads[offer] > 0)
     var has_changed = false
     for done, offer in free {
-      invariant tally.is_trimmed_from(problem, loads)
+      invariant tally.is_blend_with_bill_of(problem, loads)
       invariant has_changed or every at in free[..done] { not has_spare(problem, tally.loads, at) }
 
       if tally.thin_out(problem, offer) { has_changed = true }
@@ -67,8 +68,7 @@ spec fn Tally.adds_up(self, problem: Problem) -> Bool {
         }))
 }
 
-// Whether this is a blend with the same bill as `loads`.
-spec fn Tally.is_trimmed_from(self, problem: Problem, loads: [Int]) -> Bool {
+spec fn Tally.is_blend_with_bill_of(self, problem: Problem, loads: [Int]) -> Bool {
   @adds_up(problem)
     and is_blend(problem, @loads)
     and exact_total(problem.prices, @loads) == exact_total(problem.prices, loads)
@@ -88,7 +88,7 @@ fn Tally.of(problem: Problem, loads: [Int]) -> Tally {
 fn Tally.thin_out(edit self, problem: Problem, offer: Int) -> Bool {
   proved require @adds_up(problem), is_blend(problem, @loads)
   proved require 0 <= offer < @loads.size, problem.prices[offer] == 0
-  claim @is_trimmed_from(problem, old @loads)
+  claim @is_blend_with_bill_of(problem, old @loads)
   claim every at in 0..@loads.size { @loads[at] <= (old @loads)[at] }
   claim result or (@loads == old @loads and not has_spare(problem, @loads, offer))
 
@@ -102,7 +102,7 @@ fn Tally.thin_out(edit self, problem: Problem, offer: Int) -> Bool {
 fn Tally.lower(edit self, problem: Problem, offer: Int, to: Int) -> Bool {
   proved require @adds_up(problem), is_blend(problem, @loads)
   proved require 0 <= offer < @loads.size, problem.prices[offer] == 0, 0 <= to <= @loads[offer]
-  claim @is_trimmed_from(problem, old @loads)
+  claim @is_blend_with_bill_of(problem, old @loads)
   claim result == is_blend(problem, (old @loads).with_item_at(offer, to))
   claim @loads == if result { (old @loads).with_item_at(offer, to) } else { old @loads }
 
