@@ -1,26 +1,43 @@
 // Lists some of the ways to buy whole loads from each seller, for ceiling.stet to choose among.
 import ./cap { Cap }
 import ./floats { sum_of_products }
-import ./problem { Problem, Range }
+import ./per_row { PerRow }
+import ./problem { Problem, Range, Row }
 
 // One way to buy from a seller, which is on offer and keeps our terms.
 pub data Bundle {
   loads: List<Int>,  // from each of its menu's offers
   cost: F64,
-  weight: F64,
-  in_rows: List<F64>,
+  in_rows: PerRow<F64>,
+}
+
+fn Bundle.of(prices: [Int], rows: PerRow<Row>, offers: [Int], loads: [Int]) -> Bundle {
+  Bundle {
+    loads,
+    cost: sum_of_products(loads, line => F64(prices[offers[line]])),
+    in_rows: rows.map(row => sum_of_products(loads, line => F64(row.per_load[offers[line]]))),
+  }
+}
+
+pub fn Bundle.weight(self) -> F64 { @in_rows.weight }
+
+// What a bundle adds to the rows is worth this much, given the worth of one unit in each.
+pub fn Bundle.worth(self, per_unit: PerRow<F64>) -> F64 {
+  for_weight = @in_rows.weight * per_unit.weight
+  sum_of_products(@in_rows.others, row => per_unit.others[row], start: for_weight)
 }
 
 // A seller's bundles, with the lightest first. That one takes only what we must.
 pub data Menu { offers: List<Int>, bundles: List<Bundle> }
 
 pub fn Menu.under(self, ceiling: F64) -> [Bundle] {
-  @bundles[..@bundles.partition_point(bundle => bundle.weight <= ceiling)]
+  @bundles[..@bundles.partition_point(bundle => bundle.weight() <= ceiling)]
 }
 
 // A seller may have far too many bundles to list, so its menu has up to about twice `count` of
 // them. Those are the likeliest, given the cheapest fractional blend.
 pub fn menus(problem: Problem, cap: Cap, fractional: [F64], count: Int) -> List<Menu> {
+  rows = per_row.rows_of(problem, cap)
   var lines = List.filled(cap.sellers.count, List<Int>()), on_cap = 0.0
   for offer, seller in cap.sellers.of_offer {
     on_cap += cap.share_of(fractional[offer] * F64(cap.per_load[offer]))
@@ -43,16 +60,8 @@ pub fn menus(problem: Problem, cap: Cap, fractional: [F64], count: Int) -> List<
       }
     }
 
-    bundles = found.map(loads => Bundle {
-      loads,
-      cost: sum_of_products(loads, line => F64(problem.prices[offers[line]])),
-      weight: sum_of_products(loads, line => F64(cap.per_load[offers[line]])),
-      in_rows: problem.rows.map(
-        row => sum_of_products(loads, line => F64(row.per_load[offers[line]]))
-      ),
-    })
-
-    Menu { offers, bundles: bundles.sorted_by(bundle => bundle.weight) }
+    bundles = found.map(loads => Bundle.of(problem.prices, rows, offers, loads))
+    Menu { offers, bundles: bundles.sorted_by(bundle => bundle.weight()) }
   })
 }
 

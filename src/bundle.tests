@@ -12,7 +12,7 @@ test "with room for them all, a menu has just the purchases that are on offer an
       })
 
       expect menu.bundles.map(bundle => bundle.loads).sorted() == wanted
-      expect menu.bundles.map(bundle => bundle.weight).is_sorted()
+      expect menu.bundles.map(bundle => bundle.weight()).is_sorted()
     }
   }
 }

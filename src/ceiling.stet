@@ -9,6 +9,7 @@ import random
 import ./bundle { Bundle, Menu }
 import ./cap { Cap }
 import ./floats { sum_of_products }
+import ./per_row { PerRow }
 import ./problem { Problem, Range }
 
 // Work is counted in bundles that are looked at. For each unit of effort, there's this much of it
@@ -36,16 +37,15 @@ type Ceiling {
 type Hunt {
   menus: List<Menu>,
   cap: Cap,
-  least: List<F64>,  // for each row, starting with the one that weighs the loads
-  scales: List<F64>,  // for each row, a typical price over the square of a typical load's amount
+  least: PerRow<F64>,
+  scales: PerRow<F64>,      // a typical price over the square of a typical load's amount
   ceilings: List<Ceiling>,  // that may still beat the best, with the lowest first
   best: List<Int>? = none,  // the position of a bundle on each menu
   best_bill: F64,
   work: Int = 0,
 }
 
-// Returns none if it finds nothing cheaper than `to_beat`. The problem's first row has to be the
-// one for the least weight.
+// Returns none if it finds nothing cheaper than `to_beat`.
 pub fn propose(problem: Problem, fractional: [F64], effort: Int, to_beat: i128?) -> List<Int>? {
   cap = try problem.cap
   most = min(max_bundles_per_seller, max_bundles / cap.sellers.count)
@@ -65,14 +65,13 @@ pub fn propose(problem: Problem, fractional: [F64], effort: Int, to_beat: i128?)
 }
 
 fn Hunt.new(problem: Problem, cap: Cap, take menus: List<Menu>, to_beat: i128?) -> Hunt {
-  require problem.rows.first()?.per_load == cap.per_load
-
-  least = problem.rows.map(row => F64(row.least))
+  rows = per_row.rows_of(problem, cap)
+  least = rows.map(row => F64(row.least))
 
   // A ceiling has to allow the contracts, and gains nothing by being below the least order's cap.
-  var lowest = cap.share_of(least[0])
-  for menu in menus { lowest = max(lowest, menu.bundles[0].weight) }
-  var weights = menus.flat_map(menu => menu.bundles.map(bundle => max(bundle.weight, lowest)))
+  var lowest = cap.share_of(least.weight)
+  for menu in menus { lowest = max(lowest, menu.bundles[0].weight()) }
+  var weights = menus.flat_map(menu => menu.bundles.map(bundle => max(bundle.weight(), lowest)))
   weights.sort_by(weight => weight)
   weights.dedup()
 
@@ -81,13 +80,13 @@ fn Hunt.new(problem: Problem, cap: Cap, take menus: List<Menu>, to_beat: i128?) 
     menus,
     cap,
     least,
-    scales: problem.rows.map(row => price / typical(row.per_load).powi(2)),
+    scales: rows.map(row => price / typical(row.per_load).powi(2)),
     ceilings: weights.map(weight => Ceiling { weight }),
     best_bill: to_beat.map(bill => F64(bill)) else F64.infinity(),
   }
 
   // For an even split, the sellers can't supply enough under any but a few of the ceilings.
-  for at, negated in hunt.least_sums(bundle => -bundle.weight) {
+  for at, negated in hunt.least_sums(bundle => -bundle.weight()) {
     if -negated < hunt.least_weight(weights[at]) { hunt.ceilings[at].floor = F64.infinity() }
   }
 
@@ -101,7 +100,9 @@ fn typical(numbers: [Int]) -> F64 {
 }
 
 // What a blend has to weigh, for a seller that's on this ceiling to be under the cap.
-fn Hunt.least_weight(self, ceiling: F64) -> F64 { max(@least[0], @cap.weight_needed_for(ceiling)) }
+fn Hunt.least_weight(self, ceiling: F64) -> F64 {
+  max(@least.weight, @cap.weight_needed_for(ceiling))
+}
 
 // Returns the ceiling that may save the most for each of its tries. Until there's a bill to beat,
 // that's the one with the fewest tries, and then the lowest floor.
@@ -123,7 +124,7 @@ fn Hunt.least_sums(self, value: fn(Bundle) -> F64) -> List<F64> {
     for bundle in menu.under(highest.weight) {
       own = value(bundle)
       if own >= least { continue }
-      sums[@ceilings.partition_point(ceiling => ceiling.weight < bundle.weight)] += own - least
+      sums[@ceilings.partition_point(ceiling => ceiling.weight < bundle.weight())] += own - least
       least = own
     }
   }
@@ -134,11 +135,11 @@ fn Hunt.least_sums(self, value: fn(Bundle) -> F64) -> List<F64> {
 
 // As in bound.stet, any worth that's put on each row's surplus gives a floor. One ceiling's figures
 // suit those near it too, so most ceilings are ruled out with no try of their own.
-fn Hunt.raise_floors(edit self, worth: [F64]) {
-  sums = @least_sums(bundle => bundle.cost - sum_of_products(bundle.in_rows, row => worth[row]))
-  others = sum_of_products(@least[1..], row => worth[1 + row])
+fn Hunt.raise_floors(edit self, worth: PerRow<F64>) {
+  sums = @least_sums(bundle => bundle.cost - bundle.worth(worth))
+  others = sum_of_products(@least.others, row => worth.others[row])
   for at, sum in sums {
-    floor = sum + worth[0] * @least_weight(@ceilings[at].weight) + others
+    floor = sum + worth.weight * @least_weight(@ceilings[at].weight) + others
     @ceilings[at].floor = max(@ceilings[at].floor, floor)
   }
 
@@ -151,31 +152,35 @@ fn Hunt.raise_floors(edit self, worth: [F64]) {
 fn Hunt.usable_bundles(self, ceiling: F64) -> List<Range> {
   heaviest = @menus.map(menu => menu.under(ceiling).size - 1)
   var to_spare = -@least_weight(ceiling)
-  for seller, menu in @menus { to_spare += menu.bundles[heaviest[seller]].weight }
+  for seller, menu in @menus { to_spare += menu.bundles[heaviest[seller]].weight() }
   List.filled_by(@menus.size, seller => {
     (bundles, high) = (@menus[seller].bundles, heaviest[seller])
-    lightest = bundles[high].weight - to_spare
-    Range { low: bundles[..high].partition_point(bundle => bundle.weight < lightest), high }
+    lightest = bundles[high].weight() - to_spare
+    Range { low: bundles[..high].partition_point(bundle => bundle.weight() < lightest), high }
   })
 }
 
-// A purchase that may still miss some rows, and how hard each row pulls on the next choice.
-type Draft {
-  picks: List<Int>,
-  bill: F64,
-  surplus: List<F64>,
-  worth: List<F64>,
-  stiffness: List<F64>,
+// How a draft stands on one row, and how hard that row pulls on the next choice.
+type Penalty { surplus: F64, worth: F64 = 0.0, stiffness: F64 }
+
+// What a little more would be worth to the row, once this amount was added.
+fn Penalty.pull(self, amount: F64) -> F64 { max(@worth - @stiffness * (@surplus + amount), 0.0) }
+
+// What the row charges a bundle that adds this amount to it.
+fn Penalty.charge(self, amount: F64) -> F64 {
+  pull = @pull(amount)
+  pull * pull / (2.0 * @stiffness)
 }
+
+fn Penalty.is_met_with(self, amount: F64) -> Bool { @surplus + amount >= 0 }
+
+// A purchase that may still miss some rows.
+type Draft { picks: List<Int>, bill: F64, penalties: PerRow<Penalty> }
 
 fn Draft.add(edit self, bundle: Bundle, times: F64) {
   @bill += times * bundle.cost
-  for row, amount in bundle.in_rows { @surplus[row] += times * amount }
-}
-
-// What a little more would be worth to a row, if it had this surplus.
-fn Draft.pull(self, row: Int, surplus: F64) -> F64 {
-  max(@worth[row] - @stiffness[row] * surplus, 0.0)
+  @penalties.weight.surplus += times * bundle.weight()
+  for row, amount in bundle.in_rows.others { @penalties.others[row].surplus += times * amount }
 }
 
 // This is the augmented Lagrangian method. The sellers choose in turn, and after each round a row
@@ -188,12 +193,13 @@ fn Hunt.try_ceiling(edit self, at: Int, edit rng: random.Rng) {
   var draft = Draft {
     picks: ranges.map(range => range.low),
     bill: 0.0,
-    surplus: @least.map(least => -least),
-    worth: @least.map(_ => 0.0),
-    stiffness: @scales.map(scale => scale * first_stiffness * (0.5 + rng.float())),
+    penalties: @scales.map(scale => {
+      Penalty { surplus: 0.0, stiffness: scale * first_stiffness * (0.5 + rng.float()) }
+    }),
   }
 
-  draft.surplus[0] = -@least_weight(ceiling)
+  draft.penalties.weight.surplus = -@least_weight(ceiling)
+  for row, least in @least.others { draft.penalties.others[row].surplus = -least }
   for seller, menu in @menus { draft.add(menu.bundles[draft.picks[seller]], 1.0) }
 
   var order = List.filled_by(@menus.size, seller => seller)
@@ -201,12 +207,12 @@ fn Hunt.try_ceiling(edit self, at: Int, edit rng: random.Rng) {
     for _ in 0..rounds_per_stage {
       rng.shuffle(edit order)
       for seller in order { @choose_again(edit draft, seller, ranges[seller]) }
-      for row, surplus in draft.surplus { draft.worth[row] = draft.pull(row, surplus) }
+      draft.penalties.edit_each((edit penalty) => penalty.worth = penalty.pull(0.0))
     }
 
-    @raise_floors(draft.worth)
+    @raise_floors(draft.penalties.map(penalty => penalty.worth))
     if @ceilings[at].floor >= @best_bill { return }
-    for edit stiffness in draft.stiffness { stiffness *= stiffening }
+    draft.penalties.edit_each((edit penalty) => penalty.stiffness *= stiffening)
   }
 }
 
@@ -218,12 +224,11 @@ fn Hunt.choose_again(edit self, edit draft: Draft, seller: Int, range: Range) {
   var lowest = F64.infinity(), chosen = range.low
   for pick in range.low..=range.high {
     bundle = bundles[pick]
-    var score = bundle.cost, is_blend = true
-    for row, amount in bundle.in_rows {
-      surplus = draft.surplus[row] + amount
-      pull = draft.pull(row, surplus)
-      score += pull * pull / (2.0 * draft.stiffness[row])
-      if surplus < 0 { is_blend = false }
+    var score = bundle.cost + draft.penalties.weight.charge(bundle.weight())
+    var is_blend = draft.penalties.weight.is_met_with(bundle.weight())
+    for row, amount in bundle.in_rows.others {
+      score += draft.penalties.others[row].charge(amount)
+      if not draft.penalties.others[row].is_met_with(amount) { is_blend = false }
     }
 
     if score < lowest { (lowest, chosen) = (score, pick) }

@@ -1,5 +1,6 @@
-import ./problem { total }
-import ./small_problems { capped_problem, least_bill }
+import ./problem { Row, total }
+import ./sellers { Sellers }
+import ./small_problems { capped_problem, least_bill, plain_problem }
 
 test "on a small problem, it proposes a cheapest blend nearly every time, and never a dud" {
   var blends = 0, cheapest = 0
@@ -26,4 +27,15 @@ test "on a small problem, it proposes a cheapest blend nearly every time, and ne
   }
 
   expect blends >= 200 and 100 * cheapest >= 98 * blends
+}
+
+test "the row for the least weight needn't come first" {
+  weight = Row { per_load: [2, 3, 5], least: 20 }
+  quality = Row { per_load: [-1, 1, 0], least: 0 }
+  sellers = Sellers { of_offer: [0, 1, 2], count: 3 }
+  cap = Cap { share: 4_000, per_load: weight.per_load, sellers }
+  rows: List<Row> = if each(true, false) { [weight, quality] } else { [quality, weight] }
+  given = Problem { ..plain_problem(prices: [1, 4, 9], offered: [9, 9, 9], rows: rows), cap }
+  loads = propose(given, [0.0, 0.0, 0.0], 1_024, to_beat: none) else panic("there's a blend")
+  expect given.accepts(loads) and least_bill(given) == Int(total(given.prices, loads))
 }
