@@ -1,3 +1,4 @@
+import ./cap { Cap }
 import ./problem { Row, total }
 import ./sellers { Sellers }
 import ./small_problems { capped_problem, least_bill, plain_problem }
