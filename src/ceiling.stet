@@ -9,6 +9,7 @@
 // It's all in floating point, and only proposes a purchase, which the search checks exactly.
 import random
 import ./bundle
+import ./cap { Cap }
 import ./catalog { Catalog }
 import ./floors { Floors }
 import ./penalty { Best, Draft }
@@ -29,9 +30,14 @@ const max_bundles = 100_000
 const stages = 6
 const rounds_per_stage = 20
 
-// Returns none if it finds nothing cheaper than `to_beat`.
-pub fn propose(problem: Problem, fractional: [F64], effort: Int, to_beat: i128?) -> List<Int>? {
-  cap = try problem.cap
+// Takes the problem's own cap. Returns none if it finds nothing cheaper than `to_beat`.
+pub fn propose(
+  problem: Problem,
+  cap: Cap,
+  fractional: [F64],
+  effort: Int,
+  to_beat: i128?,
+) -> List<Int>? {
   rows = per_row.rows_of(problem, cap)
   most = min(max_bundles_per_seller, max_bundles / cap.sellers.count)
   menus = bundle.menus(problem, cap, fractional, count: min(effort / effort_per_bundle, most))

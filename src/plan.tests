@@ -137,7 +137,8 @@ test "no numbers that the limits allow crash a look for a blend under a ceiling"
 ) {
   lots = market.convert([first] + rest)
   given = as_problem(lots, Recipe { ..recipe, max_seller_share: share })
-  _ = ceiling.propose(given, given.offered.map(most => F64(most) / 2.0), 1_024, to_beat: none)
+  cap = given.cap else panic("it has a cap")
+  _ = ceiling.propose(given, cap, given.offered.map(most => F64(most) / 2.0), 1_024, to_beat: none)
 }
 
 test "two loads that each miss the recipe can meet it together" {

@@ -5,22 +5,14 @@
 // decide the rest: which purchases to try, and where to split.
 import ./alike { Succession, are_preferences, is_orderly }
 import ./bound
-import ./ceiling
+import ./guess { Guess }
 import ./problem {
   Branch, Problem, Range, Region, Split, branch_size, divides, exact_total, in_branch, in_region,
   is_blend, total, trunk_size,
 }
 import ./rounding
-import ./simplex { Basis, Simplex }
+import ./simplex { Basis, Simplex, Solution }
 import ./terms { Terms }
-
-// Where many loads are nearly alike, the branches with the lowest floors may never get to whole
-// loads, so the search also dives for a blend this often.
-const branches_per_dive = 64
-
-// Under a cap, a search that gets this far also tries ceilings (see ceiling.stet). It does so
-// again, for twice as long, each time that its branches have doubled.
-const first_ceiling_search = 1_024
 
 pub data Found { loads: List<Int>, bill: i128 }
 
@@ -119,19 +111,7 @@ pub fn cheapest(problem: Problem, start: [Int], max_nodes: Int) -> Outcome {
     if not may_improve(best, node.floor) { break }
     if nodes >= max_nodes { return Outcome { best, unsearched: node.floor, nodes } }
     nodes += 1
-    if nodes % branches_per_dive == 0
-        and dive_from(problem, simplex, successions, node, seed: u64(nodes), to_beat: best?.bill)
-          is some(loads) {
-      consider(problem, edit best, loads)
-    }
-
-    if nodes >= first_ceiling_search
-        and nodes.is_power_of_two()
-        and under_ceiling(problem, simplex, effort: nodes, to_beat: best?.bill) is some(loads) {
-      consider(problem, edit best, loads)
-    }
-
-    if explore(problem, simplex, successions, node, edit best) is some((below, above)) {
+    if explore(problem, simplex, successions, node, nodes, edit best) is some((below, above)) {
       add(edit open, below)
       add(edit open, above)
     }
@@ -189,12 +169,31 @@ fn consider(problem: Problem, edit best: Found?, loads: [Int]) {
   if may_improve(best, bill) { best = Found { loads, bill } }
 }
 
-// Returns the two halves of a node, or none if it has nothing better than `best`.
+fn try_guesses(
+  problem: Problem,
+  simplex: Simplex,
+  number: Int,
+  solution: Solution,
+  edit best: Found?,
+) {
+  claim if is_sound(problem, old best) { is_sound(problem, best) }
+  claim is_no_worse(best, old best)
+
+  for guess in Guess.all {
+    if not guess.is_due(number) { continue }
+    loads = guess.propose(problem, simplex, number, solution, to_beat: best?.bill) else continue
+    consider(problem, edit best, loads)
+  }
+}
+
+// Returns the two halves of a node, or none if it has nothing better than `best`. `number` counts
+// the nodes that have been explored, with this one.
 fn explore(
   problem: Problem,
   simplex: Simplex,
   successions: [Succession],
   node: Node,
+  number: Int,
   edit best: Found?,
 ) -> (Node, Node)? {
   proved require are_preferences(problem, successions)
@@ -215,6 +214,7 @@ fn explore(
   whole = problem.region(node.branch)
   region = alike.narrow(problem, successions, problem.narrow(whole))
   var solution = simplex.solve(region, node.basis)
+  try_guesses(problem, simplex, number, solution, edit best)
   floor = match bound.of_region(problem, region, solution.weights) {
     :no_blend => return none
     :at_least(bill) => max(bill, node.floor)
@@ -237,26 +237,6 @@ fn explore(
   (below, above) = node.branch.split(whole, split)
   half = Node { branch: below, floor, basis: solution.basis, depth: node.depth + 1 }
   (half, Node { ..half, branch: above })
-}
-
-fn dive_from(
-  problem: Problem,
-  simplex: Simplex,
-  successions: [Succession],
-  node: Node,
-  seed: u64,
-  to_beat: i128?,
-) -> List<Int>? {
-  proved require are_preferences(problem, successions)
-
-  region = alike.narrow(problem, successions, problem.narrow(problem.region(node.branch)))
-  rounding.dive(problem, simplex, simplex.solve(region, node.basis), seed, to_beat)
-}
-
-fn under_ceiling(problem: Problem, simplex: Simplex, effort: Int, to_beat: i128?) -> List<Int>? {
-  if problem.cap is none { return none }
-  solution = simplex.solve(problem.narrow(problem.region(problem.trunk())), simplex.first_basis())
-  ceiling.propose(problem, try solution.loads, effort, to_beat)
 }
 
 // Returns none if the region has just one purchase.
