@@ -40,47 +40,89 @@ pub fn dive(
   seed: u64,
   to_beat: i128?,
 ) -> List<Int>? {
-  var rng = random.new(seed), solution = start
-  var region = keeping_most(problem, try solution.loads, edit rng)
+  var rng = random.new(seed)
+  region = keeping_most(problem, try start.loads, edit rng)
 
   // Rounding up usually costs little. But it can bring in a whole minimum order, or put a seller
   // over the cap so that far more has to be bought from the others.
-  is_wary = problem.cap is not none or problem.terms.any(terms => terms.have_gap())
-  part_loads = unsettled(problem, try solution.loads).size
-  for _ in 0..max_steps * if is_wary { 1 + part_loads } else { 1 } {
+  if problem.cap is not none or problem.terms.any(terms => terms.have_gap()) {
+    wary_dive(problem, simplex, region, start, to_beat, edit rng)
+  } else {
+    quick_dive(problem, simplex, region, start, edit rng)
+  }
+}
+
+// Each part load goes up, or else down if that leaves no blend.
+fn quick_dive(
+  problem: Problem,
+  simplex: Simplex,
+  take region: Region,
+  take solution: Solution,
+  edit rng: random.Rng,
+) -> List<Int>? {
+  for _ in 0..max_steps {
     loads = try solution.loads
     offer = rng.choice(unsettled(problem, loads)) else return nearest(loads)
-    terms = problem.terms[offer]
-    Range { low, high } = region.loads[offer]
-    if low == high { return none }
-
-    // The part load goes up, or else down if that leaves no blend. A wary dive goes the cheaper
-    // way.
-    below = loads[offer].floor().to_int_clamped(low, high - 1)
-    up = terms.narrow(Range { low: below + 1, high })
-    basis = solution.basis
-    region.loads[offer] = up
-    solution = simplex.solve(region, basis)
-    if solution.loads is not none and not is_wary { continue }
-
-    region.loads[offer] = terms.narrow(Range { low, high: below })
-    down = simplex.solve(region, basis)
-    if cost(problem, down) < cost(problem, solution) {
-      solution = down
+    (fewer, more) = try either_side(problem.terms[offer], region.loads[offer], loads[offer])
+    region.loads[offer] = more
+    up = simplex.solve(region, solution.basis)
+    if up.loads is not none {
+      solution = up
     } else {
-      region.loads[offer] = up
+      region.loads[offer] = fewer
+      down = simplex.solve(region, solution.basis)
+      if cost(problem, down) < F64.infinity() { solution = down } else { return none }
     }
-
-    if is_wary and to_beat is some(bill) and cost(problem, solution) >= F64(bill) { return none }
   }
 
   none
+}
+
+// Each part load goes the cheaper way. It gives up once it can't beat the bill.
+fn wary_dive(
+  problem: Problem,
+  simplex: Simplex,
+  take region: Region,
+  take solution: Solution,
+  to_beat: i128?,
+  edit rng: random.Rng,
+) -> List<Int>? {
+  part_loads = unsettled(problem, try solution.loads).size
+  for _ in 0..max_steps * (1 + part_loads) {
+    loads = try solution.loads
+    offer = rng.choice(unsettled(problem, loads)) else return nearest(loads)
+    (fewer, more) = try either_side(problem.terms[offer], region.loads[offer], loads[offer])
+    region.loads[offer] = more
+    up = simplex.solve(region, solution.basis)
+    region.loads[offer] = fewer
+    down = simplex.solve(region, solution.basis)
+    if cost(problem, down) < cost(problem, up) {
+      solution = down
+    } else {
+      region.loads[offer] = more
+      solution = up
+    }
+
+    if to_beat is some(bill) and cost(problem, solution) >= F64(bill) { return none }
+  }
+
+  none
+}
+
+// Returns the parts of an offer's range that are below and above a part load, or none if the range
+// has just one number.
+fn either_side(terms: Terms, range: Range, taken: F64) -> (Range, Range)? {
+  Range { low, high } = range
+  if low == high { return none }
+  below = taken.floor().to_int_clamped(low, high - 1)
+  (terms.narrow(Range { low, high: below }), terms.narrow(Range { low: below + 1, high }))
 }
 
 fn unsettled(problem: Problem, loads: [F64]) -> List<Int> {
   offers_where(problem, offer => not is_settled(problem.terms[offer], loads[offer]))
 }
 
+// It's infinite if there's no fractional blend.
 fn cost(problem: Problem, solution: Solution) -> F64 {
   loads = solution.loads else return F64.infinity()
   sum_of_products(loads, offer => F64(problem.prices[offer]))
