@@ -78,66 +78,86 @@ fn lay_out(rows: [List<Text>], alignments: [unicode.Align]) -> Text {
   unicode.format_table(rows, alignments)
 }
 
+// The cells in one row of the purchases.
+data PurchaseRow {
+  seller: Text,
+  grade: Text = "",
+  loads: Text,
+  offered: Text = "",
+  contracted: Text = "",
+  min_order: Text = "",
+  dry_tonnes: Text,
+  cost: Text,
+}
+
+spec fn PurchaseRow.all_cells(self) -> wording.Row {
+  [@seller, @grade, @loads, @offered, @contracted, @min_order, @dry_tonnes, @cost]
+}
+
+// `has_terms` says whether any line has a contract or a minimum order.
+fn PurchaseRow.cells(take self, has_terms: Bool) -> List<Text> {
+  claim result == wording.shown(has_terms, (old self).all_cells())
+
+  if has_terms {
+    [@seller, @grade, @loads, @offered, @contracted, @min_order, @dry_tonnes, @cost]
+  } else {
+    [@seller, @grade, @loads, @offered, @dry_tonnes, @cost]
+  }
+}
+
 fn purchases(lots: [Lot], blend: Blend) -> Text {
   claim if adds_up(blend, lots) and rules.is_on_offer(lots, blend.loads) {
     is_table(result, wording.purchase_rows(lots, blend.loads))
   }
 
   has_terms = lots.any(lot => lot.offer.has_terms())
-  var rows: List<List<Text>> = [
-    shown(has_terms, [
-      "Seller", "Grade", "Loads", "Offered", "Contracted", "Min order", "Dry tonnes", "Cost",
-    ]),
-  ]
+  heading = PurchaseRow {
+    seller: "Seller",
+    grade: "Grade",
+    loads: "Loads",
+    offered: "Offered",
+    contracted: "Contracted",
+    min_order: "Min order",
+    dry_tonnes: "Dry tonnes",
+    cost: "Cost",
+  }
+
+  var rows: List<List<Text>> = [heading.cells(has_terms)]
   for at, lot in lots {
     invariant if rules.is_on_offer(lots, blend.loads) {
       rows == wording.first_purchase_rows(at, lots, blend.loads)
     }
 
     if blend.loads[at] != 0 {
-      rows.push(shown(has_terms, purchase_row(lot, blend.loads[at])))
+      rows.push(purchase_row(lot, blend.loads[at]).cells(has_terms))
     }
   }
 
-  loads = blend.loads.sum().with_commas()
-  rows.push(shown(has_terms, [
-    "Total",
-    "",
-    loads,
-    "",
-    "",
-    "",
-    dry_tonnes(blend.dry),
-    money(blend.cents),
-  ]))
+  total = PurchaseRow {
+    seller: "Total",
+    loads: blend.loads.sum().with_commas(),
+    dry_tonnes: dry_tonnes(blend.dry),
+    cost: money(blend.cents),
+  }
+
+  rows.push(total.cells(has_terms))
   lay_out(rows, [:left, :left, :right, :right, :right, :right, :right, :right])
 }
 
-// Leaves out a row's Contracted and Min order cells, unless some line has such terms.
-fn shown(has_terms: Bool, take row: List<Text>) -> List<Text> {
-  require row.size == 8
-  claim result == wording.shown(has_terms, old row)
-
-  if not has_terms { row.remove_range(4, 6) }
-  row
-}
-
-fn purchase_row(lot: Lot, loads: Int) -> List<Text> {
-  claim if loads >= 0 { result == wording.purchase_row(lot.offer, loads) }
+fn purchase_row(lot: Lot, loads: Int) -> PurchaseRow {
+  claim if loads >= 0 { result.all_cells() == wording.purchase_row(lot.offer, loads) }
 
   offer = lot.offer
-  dry = dry_tonnes(i128(loads) * lot.dry.units)
-  cost = money(i128(loads) * offer.price_per_load.units)
-  [
-    offer.seller,
-    offer.grade,
-    loads.with_commas(),
-    offer.loads.with_commas(),
-    (offer.contracted else 0).with_commas(),
-    (offer.min_order else 0).with_commas(),
-    dry,
-    cost,
-  ]
+  PurchaseRow {
+    seller: offer.seller,
+    grade: offer.grade,
+    loads: loads.with_commas(),
+    offered: offer.loads.with_commas(),
+    contracted: (offer.contracted else 0).with_commas(),
+    min_order: (offer.min_order else 0).with_commas(),
+    dry_tonnes: dry_tonnes(i128(loads) * lot.dry.units),
+    cost: money(i128(loads) * offer.price_per_load.units),
+  }
 }
 
 fn bills(recipe: Recipe, old_blend: Blend, new_blend: Blend?) -> Text {
