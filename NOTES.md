@@ -2,10 +2,9 @@
 
 ## Rules that must always hold
 1. We buy whole loads, never more of them than a seller offers, and a bill is the sum of their prices.
-2. A blend that we're told to buy meets the recipe exactly, with no rounding, and exactly on a limit
-   meets it. Here and below, the recipe includes our terms with sellers: every contracted load is taken,
-   every minimum order is kept, and no seller is over the cap, counting all lines whose sellers read
-   the same.
+2. A blend that we're told to buy meets the recipe exactly, with no rounding, and may be right on a limit.
+   Here and below, the recipe includes our terms with sellers: every contracted load is taken, every
+   minimum order is kept, and no seller is over the cap, counting all lines whose sellers read the same.
 3. No blend has a free load, or a whole line of them, that it could do without.
 4. We never pay more than the old buyer would have, if its blend met the recipe, and a saving is
    shown only then.
@@ -29,13 +28,14 @@ These are the ones that neither SPEC.md nor README.md gives.
 - The last line needs no line end, so a file that's cut short in its last figure may be accepted.
 - An offer's strong fiber and contamination can't add up to over 100%, its moisture has to be below
   100%, and its price can't be negative.
-- An offer has at most 1,000,000 loads, a load weighs at most 1,000 tonnes and costs at most
-  1,000,000,000, and a recipe's weights are at most 1,000,000,000 tonnes.
+- `loads`, `contracted` and `min_order` are whole numbers up to 1,000,000. A load weighs at most 1,000
+  tonnes and costs at most 1,000,000,000, and a recipe's weights are at most 1,000,000,000 tonnes.
 - A minimum order above `loads` rules its line out. A contract on such a line, or one above `loads`,
   refuses the file.
-- A near miss of `contracted` or `min_order` is refused even beside the right heading. Letters and
-  digits of any script count.
-- A space in a seller's name is any of Unicode's White_Space characters, which include tabs and line
+- A near miss of `contracted` or `min_order` is a heading with the same letters and digits, of any
+  script, in any case. It's refused even beside the right heading.
+- A seller's name is read, and shown, with each run of spaces made one plain space, the ends trimmed and
+  accents composed (NFC). A space is any of Unicode's White_Space characters, which include tabs and line
   breaks. An invisible character that isn't one of those stays in the name.
 - A cell that's refused for its line break and commas may be a heading, and the break may be LF or CR.
   The error gives the line where that cell begins. The error for a blank seller gives its row's first line.
@@ -52,7 +52,7 @@ These are the ones that neither SPEC.md nor README.md gives.
   patches with loads that meet every quality limit by themselves, and keeps a load if giving it up would
   leave the order short. The old bill is that of all that it chose.
 - A row of the `Without` table has its own old blend to beat. If the old buyer fails for a row, that's
-  said on standard error, and the row is searched with no blend to beat.
+  only said on standard error, and the row is searched with no blend to beat.
 
 ### The report
 - A limit's tightness is its room as a share of the limit itself. Limits that tie to a millionth are
@@ -64,6 +64,7 @@ These are the ones that neither SPEC.md nor README.md gives.
   0, even one that we don't buy from.
 - Weights and shares are rounded to three places, with a half going up. So a room of 0.000 may be
   slightly more, and the rows' dry weights may not quite add up to the total.
+- With no limit to leave out, there's no `Without` table.
 - A control character in a grade, or one that isn't a space in a seller's name, is shown as U+FFFD.
 - If the old blend misses the recipe, the new bill may be the higher one. The misses are listed in the
   order of the options, with `seller share` and then `minimum orders` last.

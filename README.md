@@ -1,18 +1,18 @@
 # Buying the wastepaper mix
 
-`wastepaper` chooses the cheapest whole truckloads of wastepaper that meet a mill's fiber recipe. It
-prints the purchases, their bill beside that of the mill's old cheapest-first buyer, and the recipe's
-limits with the tightest first.
+`wastepaper` is for the buyer at a paper mill. You give it the sellers' offers and the mill's fiber
+recipe, and it chooses the cheapest whole truckloads that meet the recipe. It prints what to buy, the
+bill beside that of the mill's old cheapest-first buyer, and the recipe's limits with the tightest first.
 
-## Running it
-Building needs Python 3.11 or later and a C compiler. Keep the folder wastepaper.foreign beside the
-program.
+## Choosing a blend
+To build the program, you need Stet, Python 3.11 or later and a C compiler. Keep the folder
+wastepaper.foreign beside it. Run these commands from the top of the project:
 
     stet build -o tmp/wastepaper
     tmp/wastepaper examples/offers.csv --dry-tonnes 400 --max-dry-tonnes 420 \
       --min-strong-fiber 60 --max-contamination 2.5 --max-moisture 11
 
-It prints:
+The second one prints this report:
 
     This is the cheapest blend that meets the recipe.
 
@@ -35,80 +35,40 @@ It prints:
     dry weight, at least    400.000 t  407.856 t   7.856 t
     dry weight, at most     420.000 t  407.856 t  12.144 t
 
-Only `--dry-tonnes` is required. The offers are a CSV file with these columns:
+The options are the recipe. Only `--dry-tonnes`, the least dry weight to buy, is required. The offers
+are a CSV file with these columns, and any others are ignored:
 
 | Column | What it holds |
 |-|-|
-| `seller`, `grade` | Names, for the report. A blank seller is refused |
+| `seller`, `grade` | Names for the report. The seller can't be blank |
 | `loads` | How many truckloads are on offer |
 | `tonnes_per_load` | One load's delivered weight, to the kilogram |
 | `price_per_load` | One load's delivered price, to the cent |
 | `moisture` | A percentage of the delivered weight, to two places |
 | `strong_fiber`, `contamination` | Percentages of the dry weight, to two places |
-| `contracted` | Optional: how many of the loads we must buy, even if they're dear or more than we need |
-| `min_order` | Optional: we buy either nothing from this line, or at least this many loads |
+| `contracted` | Optional: how many of the loads you must buy, even if they're dear or more than you need |
+| `min_order` | Optional: you buy either nothing from this line, or at least this many loads |
 
-Other columns are ignored. But a file is refused for a heading such as `Contracted` or `Min order`, which
-only differs from `contracted` or `min_order` in case, or in what isn't a letter or a digit. One with
-other letters or digits, such as `contract` or `minimum order`, is still ignored with no warning.
-
-A seller's name is read with every Unicode space made a plain one, each run of spaces made one, the ends
-trimmed and accents composed (NFC). The cap and the report use that name. Any other difference still
-makes two sellers: case, punctuation, a look-alike letter from another alphabet, or an invisible
-character that Unicode doesn't count as a space, such as the zero-width U+200B. A word or a sign for
-"ditto" is taken as a name.
-
-Two ditto marks (`"`) would make one cell of all that's between them. So a file is refused if any cell
-has both a line break and seven or more commas, even if it's a real note. A note of several lines with
-fewer commas is accepted, and ditto marks are never read as "the same as above".
-
-### Our terms with sellers
-`contracted` and `min_order` are whole numbers up to 1,000,000, and an empty cell means 0. Contracted
-loads count toward the minimum. With `--max-seller-share PERCENT`, no seller supplies more than that
-share of the dry weight, on all of its lines together. All three count as part of the recipe. In
-examples/terms.csv, two lines have a contract, three have a minimum, and Dunmore Fiber has two lines:
+### Contracts, minimum orders and the cap
+Fill in `contracted` and `min_order` where you have such terms with a seller. An empty cell means 0, and
+contracted loads count toward the minimum. With `--max-seller-share`, no seller supplies more than that
+percentage of the dry weight, on all of its lines together. All three count as part of the recipe. This
+command uses them all, and prints [examples/terms_report.txt](examples/terms_report.txt):
 
     tmp/wastepaper examples/terms.csv --dry-tonnes 200 --max-seller-share 34 \
       --min-strong-fiber 60 --max-contamination 2.5 --max-moisture 11
 
-It prints:
-
-    This is the cheapest blend that meets the recipe.
-
-    Seller              Grade           Loads  Offered  Contracted  Min order  Dry tonnes       Cost
-    Ames Recycling      mixed paper         2        6           1          2      36.980   2,580.00
-    Birch Street Depot  mixed paper         3        4           0          0      53.163   3,930.00
-    Dunmore Fiber       old corrugated      2        6           2          0      35.904   4,900.00
-    Eastgate Markets    old corrugated      3        4           0          3      47.610   6,570.00
-    Dunmore Fiber       box cuttings        2        4           0          0      34.596   6,320.00
-    Total                                  12                                     208.253  24,300.00
-
-    New bill  24,300.00
-    Old bill  25,200.00  for a blend that misses the recipe on seller share, minimum orders
-
-    Tightest limits first                 Recipe      Blend     Room
-    share from Dunmore Fiber, at most   34.000 %   33.853 %  0.147 %
-    contamination, at most               2.500 %    2.462 %  0.038 %
-    strong fiber, at least              60.000 %   62.286 %  2.286 %
-    dry weight, at least               200.000 t  208.253 t  8.253 t
-    moisture, at most                   11.000 %   10.294 %  0.706 %
-
-The old buyer keeps the contracts, but knows nothing of minimum orders or the cap.
-
-### Free loads
-A blend never has a free load, or a whole line of them, that could be left out with the recipe still
-met. But it needn't be the lightest blend for its bill. Loads that could only be left out together,
-from different lines, may stay: two free sellers that are each exactly on a cap of 50% can still
-supply far more than we need. `--max-dry-tonnes` rules that out.
+The old buyer keeps the contracts, but knows nothing of minimum orders or the cap. If its blend misses
+the recipe, the report says what it misses, and shows no saving.
 
 ### When there's no blend
-The report then shows which limit stands in the way. Each limit that was given, but for `--dry-tonnes`,
-is left out in turn, while the others, the contracts and the minimum orders stay:
+The report then shows which limit stands in the way. It leaves out each limit but `--dry-tonnes` in turn,
+and keeps the rest of the recipe:
 
     tmp/wastepaper examples/terms.csv --dry-tonnes 200 --max-dry-tonnes 220 --max-seller-share 34 \
       --min-strong-fiber 70 --max-contamination 2.5 --max-moisture 11
 
-It prints this, and exits with 1:
+Here it would be enough to give up either the strong fiber or the cap:
 
     No blend of whole loads from these offers meets the recipe.
 
@@ -121,36 +81,20 @@ It prints this, and exits with 1:
     --max-moisture            no blend
     --max-seller-share       26,750.00
 
-So it would be enough to give up either the strong fiber or the cap. To see a row's purchases, run the
-command without that option. If a row's search is cut short, the row says so, and has `at most` before
-the best bill that was found, or `not known` if none was.
+To see a row's purchases, run the command without that option.
 
-### How long it searches
-The search stops after `--max-nodes` branches, which is 100,000 by default. It then prints the best
-blend so far, and the most that a longer search could save. On made-up markets, 40 offers were
-searched to the end in about a second. With 150 it was usually cut short after 4 seconds, and with
-1,000 after 25, within 0.1% of the least possible bill. Lines that repeat a load and its price don't make
-a market harder, but loads that are nearly alike do. Even 30 of those may be cut short, and the saving
-still to be had was then up to 2.5%. Time grows with offers times branches, so lower `--max-nodes`
-for a much longer list. A million branches can take 500 MB.
+### When the search is cut short
+A few dozen offers usually take seconds. Long lists, loads that are nearly alike, minimum orders and a
+cap all take longer. So the search stops after `--max-nodes` branches, which is 100,000 by default. It
+then prints the best blend so far, and the most that a longer search could save.
 
-Minimum orders and a cap make a market harder, and repeated lines then count too, if they have a
-minimum or, under a cap, different sellers. On 90 made-up markets of 60 offers from 20 sellers, with
-all three terms, a run took 5 seconds on average and 11 at most. About half were cut short, on average
-within 0.2% of the least possible bill, and the worst was within 1.1%. Each seller that's on the cap
-adds to the time: with 1,000 offers and a cap of 1%, 10,000 branches took up to a minute.
+Raise `--max-nodes` to search further, or lower it for a very long list, since the time grows with offers
+times branches. Memory grows too. A million branches can take 500 MB, and over 1 GB under a cap: 200
+offers from 50 sellers at 3% have taken from 1,160 to 1,440 MB.
 
-A tight cap leaves each seller just a few loads, or asks for an even split, and the branches then seldom
-reach a good blend. So a search with a cap also looks for one in another way, after 1,024 branches and
-each time that they've doubled. That adds about a tenth to its time, and up to a third. It gets 120,000.00
-for the five sellers in REVIEWS.md, 100,280.00 for the thirty and 92,082.00 for the forty. But it isn't
-sure to find a blend, or the cheapest. It only lists up to some 1,000 ways to buy from each seller, so it
-can miss an even split that needs just the right mix of a seller's lines. And it doesn't raise the bound,
-so the report may still say that the search was cut short, and that far more could be saved than can.
-
-When there's no blend, each row of the table is a search of its own, with all of `--max-nodes`. So it
-takes as long as up to five more runs, and nothing is printed until they end. With three rows that had
-a blend, 150 offers took 4 seconds and 1,000 took 90.
+Each row of the `Without` table is a search of its own, with all of `--max-nodes`, and nothing is printed
+until they all end. A row that's cut short says so. It has `at most` before the best bill that was found,
+or `not known` if none was.
 
 ### Exit codes
 | Exit code | Meaning |
@@ -159,99 +103,80 @@ a blend, 150 offers took 4 seconds and 1,000 took 90.
 | 1 | No blend exists |
 | 2 | An option or the file is wrong, or the folder wastepaper.foreign is missing |
 | 3 | The search was cut short before it found a blend |
-| 4 | The Python module raised an error or gave a wrong answer, or the report couldn't be written. A failure for a row of the `Without` table is only logged |
+| 4 | The old buyer failed or gave a wrong answer, or the report couldn't be written |
 | 101 | The program or Python's process crashed, and there's no report |
 
-## How it works
-legacy/wastepaper.py is the old module. The command calls it, in a sandbox, for the dry weights and
-for the old blend, which is the one to beat. src/search.stet then splits the possible purchases into
-branches. For each, src/simplex.stet finds the cheapest fractional blend in floating point, and
-src/bound.stet turns that into an exact bound. Only an exact bound can rule a branch out. Where
-several offers have the same kind of load, src/alike.stet keeps a branch to the blends that take the
-cheapest of them first, and no other blend is cheaper. src/rounding.stet turns fractional blends into
-whole loads to try, and works harder at that on every 64th branch.
-
-Contracts and minimum orders narrow each offer's range of loads (src/terms.stet), and a branch is split
-where a fractional blend falls short of a minimum. The cap is a row for each seller (src/cap.stet).
-Those rows are never written out, and src/inverse.stet solves them apart from the rest.
-For a tight cap, src/ceiling.stet fixes the most that any seller may supply, and chooses a bundle of
-whole loads (src/bundle.stet) from each under that ceiling. The search checks what it proposes.
-
-src/spare.stet then leaves out the free loads that the chosen blend can do without.
-
-If there's no blend, src/trial.stet has both buyers try again with each limit left out.
+## What to watch for
+- **A tight cap.** Good blends are hard to find if a cap leaves each seller just a few loads, or asks for
+  an even split. The search works harder at that from 1,024 branches on, but it can still be cut short with
+  a dear blend, or none. It lists only some 1,000 ways to buy from each seller, so it can miss a split that
+  needs just the right mix of a seller's lines. And "could save at most" may be far more than can be saved.
+- **Free loads.** A free load, or a whole line of them, is left out if the blend can do without it. But
+  loads that could only go together may stay, so two free sellers that are each exactly on a cap of 50%
+  can supply far more than you need. `--max-dry-tonnes` rules that out.
+- **Misspelled headings.** A heading such as `Contracted` or `Min order`, which is only wrong in its case,
+  spaces or punctuation, refuses the file. One with other letters or digits, such as `contract` or
+  `minimum order`, is ignored with no warning, and so are your terms.
+- **Sellers' names.** Names count as one seller if they only differ in the kind or number of spaces between
+  words or at the ends, or in how an accent is encoded. Any other difference makes two sellers for the cap:
+  case, punctuation, a look-alike letter, or an invisible character such as the zero-width U+200B.
+- **Ditto marks.** Nothing is read as "the same as above", and a word or a sign for "ditto" is taken as a
+  name. Two `"` marks would make one cell of the lines between them. So a cell with both a line break
+  and seven or more commas refuses the file, even if it's a real note.
 
 ## What's proved
-These hold for any offers and recipe, whatever the floating point gives, in every run that doesn't
-crash or hang. The recipe includes our terms with sellers throughout.
+The compiler proves these for any offers and recipe, as they were read, in every run that doesn't crash
+or hang.
 
-They're proved of the offers and options as they were read, and the reading is only tested. That
-includes which headings and cells are refused, and which sellers' names read the same.
+**The blend** (`decide` in src/plan.stet)
+- It's whole loads, never more than a seller offers, and its bill is their sum.
+- It meets every limit in exact arithmetic, and keeps every contract, minimum order and the cap.
+- It has no free load, nor whole line of them, that it could do without.
+- If the old blend meets the recipe, you always get a blend, and it costs no more.
+- You're told "no blend" only if none exists, and "cheapest" only if it is.
+- A search is only cut short after exactly `--max-nodes` branches, and a longer one can't save more than
+  the report says. Enough branches always finish it, but the number that's proved to be enough is huge.
 
-**The verdict** (`decide` in src/plan.stet, in the terms of src/rules.stet):
-- The chosen blend is whole loads, never more than a seller offers, and its bill is their sum.
-- It meets every limit of the recipe in exact arithmetic.
-- It takes every contracted load, keeps every minimum order, and has no seller over the cap.
-- It has no free load, nor whole line of them, that could be left out with the recipe still met.
-- If the old blend meets the recipe, a blend is always chosen, and it costs no more.
-- The verdict is "no blend" only if none exists, so a search that's cut short can't wrongly give it.
-- The verdict is "cheapest" only if it is. If the search is cut short, a longer one can't save more
-  than the report says.
-- A search never explores more than `--max-nodes` branches, and is only cut short once it has
-  explored exactly that many. How long a branch takes isn't proved.
-- With enough branches, a search finishes. But the number that's proved to be enough is huge: some
-  100 million for the first example, and more than `--max-nodes` can hold for a long list.
+**The `Without` table** (`without_each_limit` in src/trial.stet)
+- Each limit that you gave, but `--dry-tonnes`, has one row, in the order of the options.
+- A row's bill is that of a purchase that keeps the rest of the recipe. Without `at most`, it's the
+  cheapest one, and a row says `no blend` only if there's none.
 
-So if a search is cut short and the old blend misses the recipe, you aren't promised a good blend, or
-any. Under a tight cap, it can still end with none, though one exists.
+**The report and the exit code** (`render` in src/report.stet, and `run` and `main` in src/main.stet)
+- Both buyers get all of the offers that were read from your file, and the recipe that your options give.
+- Every cell and row of the report is right. Bills are exact, and other figures are right to the nearest
+  thousandth. A saving is shown only against an old blend that meets the recipe.
+- With a blend, each limit is listed once, tightest first, and rounding never shows the blend as past one.
+- Once the options are accepted, a run prints that report alone, and exits with the verdict's code. Or else
+  it exits with 2 because the file is refused, or with 4 because the old buyer or the printing failed.
 
-**The limits left out** (`without_each_limit` in src/trial.stet):
-- Each limit that was given, except `--dry-tonnes`, has one row, in the order of the options.
-- A row's bill is that of a purchase on offer that keeps all of the recipe but that one limit.
-- A bill without `at most` is the cheapest such purchase, and a row says `no blend` only if there's none.
-
-**The report** (`render` in src/report.stet, in the terms of src/wording.stet and src/standing.stet):
-- The headline states the verdict.
-- The purchases list just the offers that we buy from, each once, with the right names, loads, dry
-  weight and cost, and then the right total. Contracts and minimum orders are shown if any line has one.
-- Both bills are right to the cent. Their difference is shown as a saving when there's a new blend and
-  the old one meets the recipe, and only then. An old blend that misses is shown with what it misses.
-- With a blend, every limit of the recipe is listed once, tightest first. Tightness is compared to a
-  millionth. The cap's row is for the seller with the most dry weight, or the first in the file of those
-  that tie.
-- Dry weights, and the Blend and Room figures, are the exact ones to the nearest thousandth. Rounding
-  never shows a blend as past its limit.
-- The `Without` table follows "no blend" if there's a limit to leave out, and never any other verdict.
-
-The proof covers the text of every cell, and the order of the rows and tables. It stops where the
-cells go to a library to be lined up, which is only tested.
-
-**The command** (`run` and `main` in src/main.stet):
-- The old buyer and the search are both given all of the offers that were read from the named file,
-  and the recipe that the options give. The search gets the old blend to beat, and `--max-nodes`.
-- They're asked again only if there's no blend, and then with just one limit left out.
-- Once the options are accepted, a run ends in one of these ways:
-  - It prints the report and nothing else, and exits with 0, 1 or 3, as in the table of exit codes.
-  - The file is refused. It exits with 2, and there's no report.
-  - Python fails before there's a verdict. It exits with 4, and there's no report.
-  - The report can't be written in full. It exits with 4.
-
-Nothing is proved of the Python code.
-
-## What's checked on every run
-Python's dry weights have to be exact, and its purchase has to be on offer and keep the contracts.
+Nothing is proved of the old buyer, which is in Python. Every run checks that its dry weights are exact,
+and that its purchase is on offer and keeps the contracts.
 
 ## What's only tested
-- Parsing the file and the options, refusing a contract that can't be kept, the exit code for a wrong
-  option, and the wording of errors.
-- The old buyer's choices, and src/old_buyer.py, which passes it the offers and the recipe.
-- How soon the search finishes, and how good its blend is when it's cut short. Under a tight cap, that's
-  compared with blends that were planted in made-up markets.
-- That a row of the `Without` table only says "cut short" after using all of `--max-nodes`, and then
-  has the bill that a run without its option would.
-- That nothing crashes, as a sum that overflowed would. That stops the program with no report.
+These have tests, but no proof:
+- The file and the options are read rightly, or refused with the right message. That includes which
+  sellers' names count as one, and the exit code for a wrong option.
+- The old buyer is passed the right figures, and chooses by its own rules.
+- The report's columns line up.
+- A search finishes soon, or has a good blend when it's cut short.
+- A row of the `Without` table has the answer of a run without its option, even if it's cut short.
+- Nothing crashes, as a sum that overflowed would.
 
-Small markets, with and without terms, are compared with trying every purchase, both in src/plan.tests
-and through the built program in test/small.py. That and test/large.py, with up to 10,000 offers, work
-out every cell of the report again in exact fractions, and compare each row of the `Without` table with
-a run without its option.
+Small markets are compared with trying every purchase. The scripts in test/ work out every cell of the
+report again in exact fractions, for up to 10,000 offers.
+
+## For the next programmer
+NOTES.md has the finer rules. A change has to pass `stet prove --thorough`, and then
+`stet test --thorough --scripts`. The search guesses in floating point, but only exact arithmetic accepts a
+blend or rules a branch out. Each file in src/ begins by saying what it does, and these are the ways in:
+
+| To change | Start with |
+|-|-|
+| The options, the file or the report | main.stet, offer.stet and report.stet |
+| The calls to the old buyer, legacy/wastepaper.py | market.stet |
+| How a recipe becomes a problem in whole numbers | plan.stet, rows.stet and cap.stet |
+| The branching search and its bounds | search.stet, simplex.stet and bound.stet |
+| The guesses at good blends | guess.stet, rounding.stet and ceiling.stet |
+| What the claims mean, which is kept apart from the code | rules.stet, wording.stet and standing.stet |
+| The tests of true verdicts, good blends and the whole command | plan.tests, quality.tests, main.tests and command/ |

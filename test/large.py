@@ -77,7 +77,7 @@ def run_without(offers, dry_tonnes, cap, max_nodes):
 run_without(with_terms([ordinary_offer() for _ in range(10_000)], 2_000), 100_000, "1", 100)
 run_without([largest_offer()._replace(seller=f"S{index % 100}") for index in range(1_000)], 9 * 10**8, "5", 3_000)
 
-# These two searches get far enough to try ceilings. The second is the even split in REVIEWS.md.
+# These two searches get far enough to try ceilings. In the second, five sellers each have to supply a fifth.
 run_capped(with_terms([largest_offer() for _ in range(300)], 100), 10**9, "1.5", 2_048)
 five = [
     Offer("20", *figures, seller=f"S{index}")
