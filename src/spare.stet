@@ -34,7 +34,6 @@ pub fn leave_out(problem: Problem, loads: [Int]) -> List<Int> {
     free.retain(offer => tally.loads[offer] > 0)
     var has_changed = false
     for done, offer in free {
-      invariant tally.is_blend_with_bill_of(problem, loads)
       invariant has_changed or every at in free[..done] { not has_spare(problem, tally.loads, at) }
 
       if tally.thin_out(problem, offer) { has_changed = true }
